@@ -1,0 +1,22 @@
+# Notes
+
+## Open questions about the spec
+- **Is a clearing comparison (`.unc`) an "ordinary write"?** It writes its pair even when its guard is
+  false, so here it conflicts with any other active write to those predicates whatever its own guard
+  is. The other reading would let an untaken outer condition leave an inner predicate true.
+- **May an AND and an OR accumulate into one predicate in one group?** The answer would depend on
+  their order, so here it's a conflict if both guards are true, whatever the tests find.
+- **What is a "wasted" slot?** Here it's an instruction whose guard was false. Slots that held no
+  instruction are counted apart, as idle.
+
+## Rules that must always hold
+1. A load or store with a false guard never touches memory and never traps.
+2. Accumulating comparisons in one group give the same predicates in any order.
+3. Two ordinary writes to one register in a group run only if at most one guard is true. Otherwise
+   the group traps, and neither write wins.
+4. A paired comparison leaves its two predicates opposite, and a clearing one leaves both false inside
+   an untaken outer condition.
+5. A group happens whole or not at all: after a trap, I see the machine as it was before that group.
+6. Every instruction that issues is counted once, as useful or as wasted, and the cycles add up.
+7. No bytes that I pass in can crash my program or hang it. They're refused, they trap, or they stop
+   at my limit.
