@@ -1,0 +1,61 @@
+// A program's bytes, checked and cut into issue groups.
+
+import ./instruction { Flaw, Instruction }
+
+pub const issue_width = 6
+pub const word_size = 8
+
+// Instructions that issue together, in one cycle.
+pub data Group { slots: List<Instruction> } where 1 <= slots.size <= issue_width
+
+// Each case has the number of the instruction at fault, counting from 0.
+pub type BadProgram =
+  | cut_short(Size)
+  | bad_instruction(Size, Flaw)
+  | group_too_wide(Size)
+  | bad_target(Size)
+
+pub BadProgram is Shown {
+  fn text(self) -> Text {
+    match self {
+      :cut_short(at) => "instruction {at} is missing or incomplete, so its group doesn't end"
+      :bad_instruction(at, flaw) => "instruction {at}: {flaw.description}"
+      :group_too_wide(at) => "instruction {at}: a group has at most {issue_width} instructions"
+      :bad_target(at) => "instruction {at} branches outside the program"
+    }
+  }
+}
+
+// A branch's target is the number of a group, or the number of groups to go to the program's end.
+pub fn read_groups(bytes: [u8]) -> List<Group> fails BadProgram {
+  word_count = bytes.size / word_size
+  if bytes.size % word_size != 0 { fail :cut_short(word_count) }
+
+  var groups = List<Group>(), slots = List<Instruction>()
+  for at in 0..word_count {
+    decoded = instruction.decode(bytes.load_le64(at * word_size)) catch flaw {
+      fail :bad_instruction(at, flaw)
+    }
+
+    if slots.size >= issue_width { fail :group_too_wide(at) }
+    slots.push(decoded)
+    if decoded.ends_group {
+      groups.push(Group { slots: copy slots })
+      slots.clear()
+    }
+  }
+
+  if not slots.is_empty() { fail :cut_short(word_count) }
+  check_targets(groups)
+  groups
+}
+
+fn check_targets(groups: [Group]) fails BadProgram {
+  var at: Size = 0
+  for group in groups {
+    for slot in group.slots {
+      if slot.operation is :br and not (0 <= slot.constant <= groups.size) { fail :bad_target(at) }
+      at += 1
+    }
+  }
+}
