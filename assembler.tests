@@ -1,0 +1,70 @@
+fn words(source: Str) -> List<u64> { assemble(source).load_le64s(word => word) }
+
+test "each form of instruction has its word" {
+  expect words("(p3) add r1 = r2, -2") == [0xffff_fffe_0800_4381]
+  expect words("(p63) cmp.lt.unc p1, p2 = r31, r4") == [0x0000_0004_fc20_7fd2]
+  expect words("ld8 r1 = [r2 + 0x10]") == [0x0000_0010_0800_4093]
+  expect words("st1 [r2 + r3] = r1") == [0x0000_0003_8800_4098]
+  expect words("and r1 = r0, 0; or r1 = r0, 0; halt") == [0x4006, 0x4007, 0xa1]
+}
+
+test "the short forms mean the long ones" {
+  expect words("mov r1 = -5") == words("(p0) add r1 = r0, -5")
+  expect words("cmp.eq.or p1 = r1, 0") == words("cmp.eq.or p1, p0 = r1, 0")
+  expect words("ld1 r1 = [r2]") == words("ld1 r1 = [r2 + 0]")
+  expect words("st4 [r2-8]=r1  # a comment; with ;; in it") == words("st4 [r2 + -8] = r1")
+}
+
+test "a label stands for its group's number" {
+  source = """
+    top: mov r1 = 0; mov r2 = 0 ;;
+    ;;
+    again:
+      br done
+      br again ;; br top ;;
+    done:
+    """
+
+  expect words(source)[2..] == [0x3_0000_0020, 0x1_0000_00a0, 0xa0]
+}
+
+test "constants reach both ends of 32 bits" {
+  expect words("mov r1 = -2147483648") == [0x8000_0000_0000_4081]
+  expect words("mov r1 = 0x7fffffff") == [0x7fff_ffff_0000_4081]
+  expect words("mov r1 = {each("2147483648", "-0x80000001", "0x", "1.5")}") fails BadAssembly { .. }
+}
+
+fn complaint(source: Str) -> Text {
+  _ = assemble(source) catch bad { return "{bad}" }
+  "none"
+}
+
+test "a mistake is reported with its line" {
+  expect complaint("halt\njump") == "line 2: there's no instruction called jump"
+  expect complaint("cmp p1 = r1, 0") == "line 1: there's no instruction called cmp"
+  expect complaint("br x\nhalt") == "line 1: there's no label called x"
+  expect complaint("x:\nx:") == "line 2: there's already a label called x"
+  expect complaint("halt\nx: halt") == "line 2: x is inside a group, so put ;; before it"
+  expect complaint("mov r32 = 1") == "line 1: r32 isn't a register, which would be r0 to r31"
+  expect complaint("(p64) halt") == "line 1: p64 isn't a predicate, which would be p0 to p63"
+  expect complaint("(p1)") == "line 1: a guard needs an instruction after it"
+  expect complaint("mov r0 = 1") == "line 1: r0 can't be written"
+  expect complaint("ld8 r1 = r2") == "line 1: expected something like `[r2 + 8]`"
+  expect complaint("mov r1 = é") == "line 1: é isn't a signed 32-bit constant"
+  expect complaint("halt\n".repeat(7))
+    == "line 7: a group has at most 6 instructions, so end it with ;;"
+}
+
+const fragments: List<Text> = [
+  "add r1 = r2,", "mov r3 =", "ld2 r1 = [r2", "st8 [", "cmp.ne.or p1", "br", "halt", "(p1)", "x",
+  "x:", "r0", "r31", "p2", "7", "-", "+", ",", "=", "]", ";", ";;", "\n", "#", "é",
+]
+
+test "whatever assembles is a program that loads" (picks: List<u8>) {
+  source = picks.map(pick => fragments[Int(pick) % fragments.size]).join(" ")
+  for start in 0..source.size {
+    text = source.bytes[start..].utf8() else continue
+    bytes = assemble(text) catch _ { continue }
+    _ = program.read_groups(bytes)
+  }
+}
