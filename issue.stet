@@ -1,0 +1,67 @@
+// Runs one issue group. Every slot reads the state as it was before the group, and the writes are
+// held back until all the slots have run, so a trap leaves nothing half done.
+
+import ./instruction { Register, register_count }
+import ./predicates
+import ./program { Group, issue_width }
+
+pub data State { registers: [Int; register_count], predicates: u64, memory: List<u8> }
+
+pub type Cause = divide_by_zero
+
+pub Cause is Shown {
+  fn text(self) -> Text {
+    match self {
+      :divide_by_zero => "it divides by zero"
+    }
+  }
+}
+
+pub data Fault { slot: Size, cause: Cause }
+
+// What the core needs to know about a group that has run.
+pub data Issued { wasted: Size }
+
+type RegisterWrite { register: Register = 0, value: Int = 0 }
+
+pub inline fn run_group(edit state: State, group: Group) -> Issued fails Fault {
+  var writes = [RegisterWrite {}; issue_width], write_count = 0, wasted = 0
+  for index, slot in group.slots {
+    if not predicates.is_true(state.predicates, slot.guard) {
+      wasted += 1
+      continue
+    }
+
+    left = state.registers[slot.left]
+    right = state.registers[slot.right] +% Int(slot.constant)
+    value = match slot.operation {
+      :add => left +% right
+      :sub => left -% right
+      :mul => left *% right
+      :div => quotient(left, right) else fail Fault { slot: index, cause: :divide_by_zero }
+      :rem => remainder(left, right) else fail Fault { slot: index, cause: :divide_by_zero }
+      :bit_and => left & right
+      :bit_or => left | right
+      :xor => left ^ right
+      :shl => left <<% (right & 63)
+      :shr => Int.wrap(u64.wrap(left) >> (right & 63))
+      :sar => left >> (right & 63)
+      else => panic("only arithmetic runs so far")
+    }
+
+    writes[write_count] = RegisterWrite { register: slot.register, value }
+    write_count += 1
+  }
+
+  for write in writes[..write_count] { state.registers[write.register] = write.value }
+  Issued { wasted }
+}
+
+// The smallest number divided by -1 wraps around, as the other arithmetic does.
+fn quotient(left: Int, right: Int) -> Int? {
+  if right == 0 { none } else if right == -1 { 0 -% left } else { left / right }
+}
+
+fn remainder(left: Int, right: Int) -> Int? {
+  if right == 0 { none } else if right == -1 { 0 } else { left % right }
+}

@@ -1,0 +1,63 @@
+import predicore { Counts, Trap }
+import ./helpers { core_for, finished }
+
+const smallest = Int.min_value()
+const largest = Int.max_value()
+
+fn computed(mnemonic: Str, left: Int, right: Int) -> Int {
+  finished("{mnemonic} r3 = r1, r2", [left, right]).register(3)
+}
+
+test "arithmetic wraps at 64 bits" {
+  expect computed("add", largest, 1) == smallest
+  expect computed("sub", smallest, 1) == largest
+  expect computed("mul", largest, 2) == -2
+  expect computed("div", smallest, -1) == smallest
+  expect computed("rem", smallest, -1) == 0
+}
+
+test "division rounds toward zero" {
+  expect computed("div", -7, 2) == -3
+  expect computed("rem", -7, 2) == -1
+}
+
+test "bit operations and shifts" {
+  expect computed("and", 12, 10) == 8
+  expect computed("or", 12, 10) == 14
+  expect computed("xor", 12, 10) == 6
+  expect computed("shl", 3, 63) == smallest
+  expect computed("shr", -1, 1) == largest
+  expect computed("sar", -8, 1) == -4
+  expect computed("shl", 1, 65) == 2  // Only the count's low six bits matter.
+}
+
+test "the guard decides whether an instruction takes effect" {
+  core = finished("(p1) mov r1 = 1; (p2) mov r2 = 2; (p63) mov r3 = -3", true_predicates: [1, 63])
+  expect [core.register(1), core.register(2), core.register(3)] == [1, 0, -3]
+  expect core.counts == Counts { cycles: 1, groups: 1, useful: 2, wasted: 1 }
+  expect core.counts.idle() == 3
+}
+
+test "a group reads the registers as they were before it" {
+  core = finished("mov r1 = r2; mov r2 = r1", [10, 20])
+  expect (core.register(1), core.register(2)) == (20, 10)
+}
+
+test "dividing by zero traps only under a true guard, and undoes its whole group" {
+  source = "mov r1 = 1 ;; mov r1 = 2; (p1) {each("div", "rem")} r2 = r1, r0"
+  expect finished(source).register(1) == 2
+
+  var core = core_for(source, true_predicates: [1])
+  expect core.run(9) fails Trap { group: 1, slot: 1, cause: :divide_by_zero }
+  expect core.register(1) == 1 and core.next_group == 1 and core.counts.useful == 1
+}
+
+test "a run pauses at its limit, and can carry on" {
+  var core = core_for("add r1 = r1, 1 ;;".repeat(3))
+  expect core.run(0) == :paused and core.register(1) == 0
+  expect core.run(2) == :paused and core.register(1) == 2
+  expect core.run(1) == :halted and core.register(1) == 3
+  expect core.run(1) == :halted and core.counts.cycles == 3
+}
+
+expect finished("").counts == Counts {}
