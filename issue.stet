@@ -2,7 +2,7 @@
 // held back until all the slots have run, so a trap leaves nothing half done.
 
 import ./instruction { Register, register_count }
-import ./predicates
+import ./predicates { Changes }
 import ./program { Group, issue_width }
 
 pub data State { registers: [Int; register_count], predicates: u64, memory: List<u8> }
@@ -26,8 +26,10 @@ type RegisterWrite { register: Register = 0, value: Int = 0 }
 
 pub inline fn run_group(edit state: State, group: Group) -> Issued fails Fault {
   var writes = [RegisterWrite {}; issue_width], write_count = 0, wasted = 0
+  var changes = Changes {}
   for index, slot in group.slots {
     if not predicates.is_true(state.predicates, slot.guard) {
+      changes = changes.merged(predicates.when_disabled(slot))
       wasted += 1
       continue
     }
@@ -46,7 +48,12 @@ pub inline fn run_group(edit state: State, group: Group) -> Issued fails Fault {
       :shl => left <<% (right & 63)
       :shr => Int.wrap(u64.wrap(left) >> (right & 63))
       :sar => left >> (right & 63)
-      else => panic("only arithmetic runs so far")
+      :cmp | :cmp_unc | :cmp_and | :cmp_or => {
+        passed = predicates.holds(slot.relation, left, right)
+        changes = changes.merged(predicates.when_enabled(slot, passed))
+        continue
+      }
+      else => panic("memory and branches don't run yet")
     }
 
     writes[write_count] = RegisterWrite { register: slot.register, value }
@@ -54,6 +61,7 @@ pub inline fn run_group(edit state: State, group: Group) -> Issued fails Fault {
   }
 
   for write in writes[..write_count] { state.registers[write.register] = write.value }
+  state.predicates = changes.applied_to(state.predicates)
   Issued { wasted }
 }
 
