@@ -1,17 +1,19 @@
 // Runs one issue group. Every slot reads the state as it was before the group, and the writes are
 // held back until all the slots have run, so a trap leaves nothing half done.
 
+import ./conflicts
 import ./instruction { Register, register_count }
 import ./predicates { Changes }
-import ./program { Group, issue_width }
+import ./program { Group, Slot, issue_width }
 
 pub data State { registers: [Int; register_count], predicates: u64, memory: List<u8> }
 
-pub type Cause = divide_by_zero
+pub type Cause = conflict | divide_by_zero
 
 pub Cause is Shown {
   fn text(self) -> Text {
     match self {
+      :conflict => "an earlier slot writes the same register or predicate"
       :divide_by_zero => "it divides by zero"
     }
   }
@@ -27,7 +29,9 @@ type RegisterWrite { register: Register = 0, value: Int = 0 }
 pub inline fn run_group(edit state: State, group: Group) -> Issued fails Fault {
   var writes = [RegisterWrite {}; issue_width], write_count = 0, wasted = 0
   var changes = Changes {}
-  for index, slot in group.slots {
+  for index, entry in group.slots {
+    slot = entry.instruction
+    if is_in_conflict(entry, state.predicates) { fail Fault { slot: index, cause: :conflict } }
     if not predicates.is_true(state.predicates, slot.guard) {
       changes = changes.merged(predicates.when_disabled(slot))
       wasted += 1
@@ -63,6 +67,11 @@ pub inline fn run_group(edit state: State, group: Group) -> Issued fails Fault {
   for write in writes[..write_count] { state.registers[write.register] = write.value }
   state.predicates = changes.applied_to(state.predicates)
   Issued { wasted }
+}
+
+// The rivals come first, since most slots have none that's true.
+fn is_in_conflict(slot: Slot, word: u64) -> Bool {
+  (slot.rivals & word) != 0 and predicates.is_true(word, conflicts.write_guard(slot.instruction))
 }
 
 // The smallest number divided by -1 wraps around, as the other arithmetic does.

@@ -1,12 +1,26 @@
 // A program's bytes, checked and cut into issue groups.
 
+import ./conflicts
 import ./instruction { Flaw, Instruction }
 
 pub const issue_width = 6
 pub const word_size = 8
 
+// `rivals` has the guards of the earlier slots that this one would conflict with.
+pub data Slot { instruction: Instruction, rivals: u64 }
+
 // Instructions that issue together, in one cycle.
-pub data Group { slots: List<Instruction> } where 1 <= slots.size <= issue_width
+pub type Group { pub readonly slots: List<Slot> } where 1 <= slots.size <= issue_width
+
+fn Group.new(members: [Instruction]) -> Group {
+  require 1 <= members.size <= issue_width
+
+  Group {
+    slots: List.filled_by(members.size, at => {
+      Slot { instruction: members[at], rivals: conflicts.rivals_of(members[at], members[..at]) }
+    }),
+  }
+}
 
 // Each case has the number of the instruction at fault, counting from 0.
 pub type BadProgram =
@@ -31,21 +45,21 @@ pub fn read_groups(bytes: [u8]) -> List<Group> fails BadProgram {
   word_count = bytes.size / word_size
   if bytes.size % word_size != 0 { fail :cut_short(word_count) }
 
-  var groups = List<Group>(), slots = List<Instruction>()
+  var groups = List<Group>(), members = List<Instruction>()
   for at in 0..word_count {
     decoded = instruction.decode(bytes.load_le64(at * word_size)) catch flaw {
       fail :bad_instruction(at, flaw)
     }
 
-    if slots.size >= issue_width { fail :group_too_wide(at) }
-    slots.push(decoded)
+    if members.size >= issue_width { fail :group_too_wide(at) }
+    members.push(decoded)
     if decoded.ends_group {
-      groups.push(Group { slots: copy slots })
-      slots.clear()
+      groups.push(Group.new(members))
+      members.clear()
     }
   }
 
-  if not slots.is_empty() { fail :cut_short(word_count) }
+  if not members.is_empty() { fail :cut_short(word_count) }
   check_targets(groups)
   groups
 }
@@ -54,7 +68,8 @@ fn check_targets(groups: [Group]) fails BadProgram {
   var at: Size = 0
   for group in groups {
     for slot in group.slots {
-      if slot.operation is :br and not (0 <= slot.constant <= groups.size) { fail :bad_target(at) }
+      Instruction { operation, constant, .. } = slot.instruction
+      if operation is :br and not (0 <= constant <= groups.size) { fail :bad_target(at) }
       at += 1
     }
   }

@@ -1,0 +1,50 @@
+// Which instructions can't both take effect in one group. That depends only on the instructions and
+// their guards, so it's worked out once, as the program loads, and costs one AND as a slot runs.
+
+import ./instruction { Instruction, Predicate }
+import ./predicates { bit }
+
+// Returns a word with the guard of each earlier instruction that contends with this one. The two
+// conflict if that guard is true when this one writes.
+pub fn rivals_of(later: Instruction, earlier: [Instruction]) -> u64 {
+  var rivals = u64(0)
+  for other in earlier {
+    if contend(other, later) { rivals |= bit(write_guard(other)) }
+  }
+
+  rivals
+}
+
+// The predicate that decides whether an instruction writes. A clearing comparison always does.
+pub fn write_guard(writer: Instruction) -> Predicate {
+  if writer.operation is :cmp_unc { 0 } else { writer.guard }
+}
+
+fn contend(a: Instruction, b: Instruction) -> Bool {
+  match (a.operation.kind, b.operation.kind) {
+    (:compute | :load, :compute | :load) => a.register == b.register
+    (:compare, :compare) => contested_predicates(a, b) != 0
+    else => false
+  }
+}
+
+// Two comparisons may share a predicate only if both can only set it, or both can only clear it.
+fn contested_predicates(a: Instruction, b: Instruction) -> u64 {
+  ((may_set(a) & may_clear(b)) | (may_clear(a) & may_set(b))) & ~bit(0)
+}
+
+fn may_set(comparison: Instruction) -> u64 {
+  match comparison.operation {
+    :cmp_and => bit(comparison.second)
+    :cmp_or => bit(comparison.first)
+    else => bit(comparison.first) | bit(comparison.second)
+  }
+}
+
+fn may_clear(comparison: Instruction) -> u64 {
+  match comparison.operation {
+    :cmp_and => bit(comparison.first)
+    :cmp_or => bit(comparison.second)
+    else => bit(comparison.first) | bit(comparison.second)
+  }
+}
