@@ -2,18 +2,21 @@
 // held back until all the slots have run, so a trap leaves nothing half done.
 
 import ./conflicts
-import ./instruction { Register, register_count }
+import ./instruction { Operation, Register, register_count }
+import ./memory { Access }
 import ./predicates { Changes }
 import ./program { Group, Slot, issue_width }
 
 pub data State { registers: [Int; register_count], predicates: u64, memory: List<u8> }
 
-pub type Cause = conflict | divide_by_zero
+pub type Cause = conflict | overlapping_stores | bad_address(Int) | divide_by_zero
 
 pub Cause is Shown {
   fn text(self) -> Text {
     match self {
       :conflict => "an earlier slot writes the same register or predicate"
+      :overlapping_stores => "an earlier slot stores to some of the same bytes"
+      :bad_address(address) => "its access at address {address} isn't all inside the memory"
       :divide_by_zero => "it divides by zero"
     }
   }
@@ -25,9 +28,11 @@ pub data Fault { slot: Size, cause: Cause }
 pub data Issued { wasted: Size }
 
 type RegisterWrite { register: Register = 0, value: Int = 0 }
+type Store { access: Access = Access {}, value: Int = 0 }
 
 pub inline fn run_group(edit state: State, group: Group) -> Issued fails Fault {
   var writes = [RegisterWrite {}; issue_width], write_count = 0, wasted = 0
+  var stores = [Store {}; issue_width], store_count = 0
   var changes = Changes {}
   for index, entry in group.slots {
     slot = entry.instruction
@@ -52,12 +57,25 @@ pub inline fn run_group(edit state: State, group: Group) -> Issued fails Fault {
       :shl => left <<% (right & 63)
       :shr => Int.wrap(u64.wrap(left) >> (right & 63))
       :sar => left >> (right & 63)
+      :ld1 | :ld2 | :ld4 | :ld8 => {
+        checked_access(state.memory, slot.operation, left +% right, index).load(state.memory)
+      }
+      :st1 | :st2 | :st4 | :st8 => {
+        access = checked_access(state.memory, slot.operation, left +% right, index)
+        if stores[..store_count].any(store => store.access.overlaps(access)) {
+          fail Fault { slot: index, cause: :overlapping_stores }
+        }
+
+        stores[store_count] = Store { access, value: state.registers[slot.register] }
+        store_count += 1
+        continue
+      }
       :cmp | :cmp_unc | :cmp_and | :cmp_or => {
         passed = predicates.holds(slot.relation, left, right)
         changes = changes.merged(predicates.when_enabled(slot, passed))
         continue
       }
-      else => panic("memory and branches don't run yet")
+      else => panic("branches don't run yet")
     }
 
     writes[write_count] = RegisterWrite { register: slot.register, value }
@@ -65,6 +83,7 @@ pub inline fn run_group(edit state: State, group: Group) -> Issued fails Fault {
   }
 
   for write in writes[..write_count] { state.registers[write.register] = write.value }
+  for store in stores[..store_count] { store.access.store(edit state.memory, store.value) }
   state.predicates = changes.applied_to(state.predicates)
   Issued { wasted }
 }
@@ -72,6 +91,14 @@ pub inline fn run_group(edit state: State, group: Group) -> Issued fails Fault {
 // The rivals come first, since most slots have none that's true.
 fn is_in_conflict(slot: Slot, word: u64) -> Bool {
   (slot.rivals & word) != 0 and predicates.is_true(word, conflicts.write_guard(slot.instruction))
+}
+
+fn checked_access(bytes: [u8], operation: Operation, address: Int, slot: Size) -> Access
+    fails Fault {
+  require operation.kind is :load | :store
+
+  memory.access(bytes, address, memory.width_of(operation))
+    else fail Fault { slot, cause: :bad_address(address) }
 }
 
 // The smallest number divided by -1 wraps around, as the other arithmetic does.

@@ -43,7 +43,7 @@ pub type Core {
 pub fn assemble(source: Str) -> List<u8> fails BadAssembly { assembler.assemble(source) }
 
 // Checks the whole program, and makes a core that's ready to run its first group. Every register
-// is zero, and every predicate but p0 is false.
+// is zero, and every predicate but p0 is false. Addresses count from the start of `memory`.
 pub fn Core.new(bytes: [u8], take memory: List<u8> = []) -> Core fails BadProgram {
   Core {
     groups: program.read_groups(bytes),
@@ -92,3 +92,6 @@ pub fn Core.set_predicate(edit self, predicate: Predicate, value: Bool) {
 
   @state.predicates = predicates.with_value(@state.predicates, predicate, value)
 }
+
+// The memory itself and not a copy, so a caller with a `var` core can change its bytes.
+pub fn Core.memory(self) -> edit [u8] { @state.memory[..] }
