@@ -24,6 +24,7 @@ fn contend(a: Instruction, b: Instruction) -> Bool {
   match (a.operation.kind, b.operation.kind) {
     (:compute | :load, :compute | :load) => a.register == b.register
     (:compare, :compare) => contested_predicates(a, b) != 0
+    (:branch | :halt, :branch | :halt) => true
     else => false
   }
 }

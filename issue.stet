@@ -14,7 +14,7 @@ pub type Cause = conflict | overlapping_stores | bad_address(Int) | divide_by_ze
 pub Cause is Shown {
   fn text(self) -> Text {
     match self {
-      :conflict => "an earlier slot writes the same register or predicate"
+      :conflict => "an earlier slot writes the same register or predicate, or branches too"
       :overlapping_stores => "an earlier slot stores to some of the same bytes"
       :bad_address(address) => "its access at address {address} isn't all inside the memory"
       :divide_by_zero => "it divides by zero"
@@ -25,7 +25,9 @@ pub Cause is Shown {
 pub data Fault { slot: Size, cause: Cause }
 
 // What the core needs to know about a group that has run.
-pub data Issued { wasted: Size }
+pub data Issued { wasted: Size, exit: Exit }
+
+pub type Exit = fall_through | jump(Size) | halt
 
 type RegisterWrite { register: Register = 0, value: Int = 0 }
 type Store { access: Access = Access {}, value: Int = 0 }
@@ -33,7 +35,7 @@ type Store { access: Access = Access {}, value: Int = 0 }
 pub inline fn run_group(edit state: State, group: Group) -> Issued fails Fault {
   var writes = [RegisterWrite {}; issue_width], write_count = 0, wasted = 0
   var stores = [Store {}; issue_width], store_count = 0
-  var changes = Changes {}
+  var changes = Changes {}, exit = Exit.fall_through
   for index, entry in group.slots {
     slot = entry.instruction
     if is_in_conflict(entry, state.predicates) { fail Fault { slot: index, cause: :conflict } }
@@ -75,7 +77,14 @@ pub inline fn run_group(edit state: State, group: Group) -> Issued fails Fault {
         changes = changes.merged(predicates.when_enabled(slot, passed))
         continue
       }
-      else => panic("branches don't run yet")
+      :br => {
+        exit = :jump(Int(slot.constant))
+        continue
+      }
+      :halt => {
+        exit = :halt
+        continue
+      }
     }
 
     writes[write_count] = RegisterWrite { register: slot.register, value }
@@ -85,7 +94,7 @@ pub inline fn run_group(edit state: State, group: Group) -> Issued fails Fault {
   for write in writes[..write_count] { state.registers[write.register] = write.value }
   for store in stores[..store_count] { store.access.store(edit state.memory, store.value) }
   state.predicates = changes.applied_to(state.predicates)
-  Issued { wasted }
+  Issued { wasted, exit }
 }
 
 // The rivals come first, since most slots have none that's true.

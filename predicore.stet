@@ -7,9 +7,11 @@ import ./assembler
 import ./instruction { register_count }
 import ./issue { State }
 import ./predicates
+import ./predictor { Guess }
 import ./program { Group }
 
 pub const issue_width = program.issue_width
+pub const default_penalty = 8
 
 pub type Register = instruction.Register
 pub type Predicate = instruction.Predicate
@@ -27,14 +29,23 @@ Trap is Shown {
 
 pub type Status = halted | paused
 
-// An instruction is useful if its guard was true, and wasted if it was false.
-pub data Counts { cycles: Int = 0, groups: Int = 0, useful: Int = 0, wasted: Int = 0 }
+// An instruction is useful if its guard was true, and wasted if it was false. A group takes one
+// cycle, and each misprediction adds the core's penalty.
+pub data Counts {
+  cycles: Int = 0,
+  groups: Int = 0,
+  mispredictions: Int = 0,
+  useful: Int = 0,
+  wasted: Int = 0,
+}
 
-// The slots that held no instruction at all.
+// The slots that held no instruction at all, in a short group or after a misprediction.
 pub fn Counts.idle(self) -> Int { @cycles * issue_width - @useful - @wasted }
 
 pub type Core {
   groups: List<Group>,
+  guesses: List<Guess>,
+  penalty: u16,
   state: State,
   pub readonly next_group: Size,
   pub readonly counts: Counts,
@@ -43,18 +54,23 @@ pub type Core {
 pub fn assemble(source: Str) -> List<u8> fails BadAssembly { assembler.assemble(source) }
 
 // Checks the whole program, and makes a core that's ready to run its first group. Every register
-// is zero, and every predicate but p0 is false. Addresses count from the start of `memory`.
-pub fn Core.new(bytes: [u8], take memory: List<u8> = []) -> Core fails BadProgram {
+// is zero, and every predicate but p0 is false. Addresses count from the start of `memory`, and
+// `penalty` is the cycles that a misprediction costs.
+pub fn Core.new(bytes: [u8], take memory: List<u8> = [], penalty: u16 = default_penalty) -> Core
+    fails BadProgram {
+  groups = program.read_groups(bytes)
   Core {
-    groups: program.read_groups(bytes),
+    guesses: List.filled_by(groups.size, Guess.new),
+    groups,
+    penalty,
     state: State { registers: [0; register_count], predicates: predicates.at_reset, memory },
     next_group: 0,
     counts: Counts {},
   }
 }
 
-// Runs until the program halts, or pauses it after `max_groups` more groups. Another call carries
-// on from there, so `run(1)` is a single step.
+// Runs until the program halts or reaches its end, or pauses it after `max_groups` more groups.
+// Another call carries on from there, so `run(1)` is a single step.
 pub fn Core.run(edit self, max_groups: Size) -> Status fails Trap {
   for _ in 0..max_groups {
     group = @groups.get(@next_group) else break
@@ -66,7 +82,19 @@ pub fn Core.run(edit self, max_groups: Size) -> Status fails Trap {
     @counts.groups += 1
     @counts.useful += group.slots.size - issued.wasted
     @counts.wasted += issued.wasted
-    @next_group += 1
+
+    next = match issued.exit {
+      :fall_through => @next_group + 1
+      :jump(target) => target
+      :halt => @groups.size
+    }
+
+    if not @guesses[@next_group].learn(next) {
+      @counts.mispredictions += 1
+      @counts.cycles += @penalty
+    }
+
+    @next_group = next
   }
 
   if @next_group < @groups.size { :paused } else { :halted }
