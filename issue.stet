@@ -32,9 +32,19 @@ pub type Exit = fall_through | jump(Size) | halt
 type RegisterWrite { register: Register = 0, value: Int = 0 }
 type Store { access: Access = Access {}, value: Int = 0 }
 
-pub inline fn run_group(edit state: State, group: Group) -> Issued fails Fault {
-  var writes = [RegisterWrite {}; issue_width], write_count = 0, wasted = 0
-  var stores = [Store {}; issue_width], store_count = 0
+// Where a group's writes wait. Nothing in it matters from one group to the next, and it's only
+// passed in because clearing a new one for each group is slow.
+pub type Scratch { writes: [RegisterWrite; issue_width], stores: [Store; issue_width] }
+
+pub fn Scratch.new() -> Scratch {
+  Scratch { writes: [RegisterWrite {}; issue_width], stores: [Store {}; issue_width] }
+}
+
+pub inline fn run_group(edit state: State, group: Group, edit scratch: Scratch) -> Issued
+    fails Fault {
+  edit writes = scratch.writes
+  edit stores = scratch.stores
+  var write_count = 0, store_count = 0, wasted = 0
   var changes = Changes {}, exit = Exit.fall_through
   for index, entry in group.slots {
     slot = entry.instruction

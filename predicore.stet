@@ -72,9 +72,10 @@ pub fn Core.new(bytes: [u8], take memory: List<u8> = [], penalty: u16 = default_
 // Runs until the program halts or reaches its end, or pauses it after `max_groups` more groups.
 // Another call carries on from there, so `run(1)` is a single step.
 pub fn Core.run(edit self, max_groups: Size) -> Status fails Trap {
+  var scratch = issue.Scratch.new()
   for _ in 0..max_groups {
     group = @groups.get(@next_group) else break
-    issued = issue.run_group(edit @state, group) catch fault {
+    issued = issue.run_group(edit @state, group, edit scratch) catch fault {
       fail Trap { group: @next_group, slot: fault.slot, cause: fault.cause }
     }
 
