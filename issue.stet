@@ -2,10 +2,11 @@
 // held back until all the slots have run, so a trap leaves nothing half done.
 
 import ./conflicts
-import ./instruction { Operation, Register, register_count }
+import ./instruction { Instruction, Operation, Register, register_count }
 import ./memory { Access }
 import ./predicates { Changes }
 import ./program { Group, Slot, issue_width }
+import ./rules
 
 pub data State { registers: [Int; register_count], predicates: u64, memory: List<u8> }
 
@@ -42,11 +43,50 @@ pub fn Scratch.new() -> Scratch {
 
 pub inline fn run_group(edit state: State, group: Group, edit scratch: Scratch) -> Issued
     fails Fault {
+  spec before = old state
+
+  // A trap changes nothing.
+  claim if fails { identical(state, before) }
+
+  // A slot with a false guard never traps, unless it's a clearing comparison in a conflict.
+  claim if fails Fault { slot: at, cause } {
+    at < group.slots.size
+      and (rules.is_enabled(group.slots[at].instruction, before)
+        or group.slots[at].instruction.operation is :cmp_unc and cause is :conflict)
+  }
+
+  // A byte or a register only changes if a slot with a true guard writes to it.
+  claim state.memory.size == before.memory.size
+  claim every address in 0..state.memory.size {
+    state.memory[address] == before.memory[address]
+      or any slot in group.slots { rules.stores_to(slot.instruction, before, address) }
+  }
+
+  claim every register in 0..register_count {
+    state.registers[register] == before.registers[register]
+      or any slot in group.slots { rules.writes_register(slot.instruction, before, register) }
+  }
+
+  claim if succeeds {
+    result.wasted == group.slots.count(slot => not rules.is_enabled(slot.instruction, before))
+  }
+
   edit writes = scratch.writes
   edit stores = scratch.stores
   var write_count = 0, store_count = 0, wasted = 0
   var changes = Changes {}, exit = Exit.fall_through
   for index, entry in group.slots {
+    invariant 0 <= write_count <= index and 0 <= store_count <= index
+    invariant every write in writes[..write_count] {
+      any slot in group.slots {
+        rules.writes_register(slot.instruction, before, write.register)
+      }
+    }
+
+    invariant every store in stores[..store_count] {
+      any slot in group.slots { is_access_of(store.access, slot.instruction, before) }
+    }
+
     slot = entry.instruction
     if is_in_conflict(entry, state.predicates) { fail Fault { slot: index, cause: :conflict } }
     if not predicates.is_true(state.predicates, slot.guard) {
@@ -101,10 +141,34 @@ pub inline fn run_group(edit state: State, group: Group, edit scratch: Scratch) 
     write_count += 1
   }
 
-  for write in writes[..write_count] { state.registers[write.register] = write.value }
-  for store in stores[..store_count] { store.access.store(edit state.memory, store.value) }
+  commit_writes(edit state.registers, writes[..write_count])
+  commit_stores(edit state.memory, stores[..store_count])
   state.predicates = changes.applied_to(state.predicates)
   Issued { wasted, exit }
+}
+
+inline fn commit_writes(edit registers: [Int; register_count], writes: [RegisterWrite]) {
+  claim every register in 0..register_count {
+    registers[register] == (old registers)[register]
+      or any write in writes { write.register == register }
+  }
+
+  for write in writes { registers[write.register] = write.value }
+}
+
+inline fn commit_stores(edit bytes: [u8], stores: [Store]) {
+  claim every address in 0..bytes.size {
+    bytes[address] == (old bytes)[address]
+      or any store in stores { store.access.address <= address < store.access.end() }
+  }
+
+  for store in stores { store.access.store(edit bytes, store.value) }
+}
+
+spec fn is_access_of(access: Access, slot: Instruction, state: State) -> Bool {
+  rules.is_enabled(slot, state)
+    and access.address == rules.address_of(slot, state)
+    and access.width == rules.stored_size(slot)
 }
 
 // The rivals come first, since most slots have none that's true.
