@@ -3,12 +3,29 @@
 
 import ./instruction { Instruction, Predicate }
 import ./predicates { bit }
+import ./rules
 
 // Returns a word with the guard of each earlier instruction that contends with this one. The two
 // conflict if that guard is true when this one writes.
 pub fn rivals_of(later: Instruction, earlier: [Instruction]) -> u64 {
+  claim every word: u64 {
+    if rules.is_set(word, 0) {
+      ((result & word) != 0) == any other in earlier {
+        rules.share_a_target(other, later) and rules.is_active(other, word)
+      }
+    }
+  }
+
   var rivals = u64(0)
-  for other in earlier {
+  for at, other in earlier {
+    invariant every word: u64 {
+      if rules.is_set(word, 0) {
+        ((rivals & word) != 0) == any seen in earlier[..at] {
+          rules.share_a_target(seen, later) and rules.is_active(seen, word)
+        }
+      }
+    }
+
     if contend(other, later) { rivals |= bit(write_guard(other)) }
   }
 
@@ -21,6 +38,8 @@ pub fn write_guard(writer: Instruction) -> Predicate {
 }
 
 fn contend(a: Instruction, b: Instruction) -> Bool {
+  claim result == rules.share_a_target(a, b)
+
   match (a.operation.kind, b.operation.kind) {
     (:compute | :load, :compute | :load) => a.register == b.register
     (:compare, :compare) => contested_predicates(a, b) != 0

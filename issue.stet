@@ -43,7 +43,33 @@ pub fn Scratch.new() -> Scratch {
 
 pub inline fn run_group(edit state: State, group: Group, edit scratch: Scratch) -> Issued
     fails Fault {
+  proved require rules.is_set(state.predicates, 0)
   spec before = old state
+
+  claim rules.is_set(state.predicates, 0)
+
+  // A group never runs if two of its slots conflict, and a conflict is only reported if they do.
+  claim if succeeds { is_free_of_conflicts(group.slots, before.predicates) }
+  claim if fails Fault { slot: at, cause: :conflict } {
+    any earlier in 0..at {
+      rules.conflict(
+        group.slots[earlier].instruction,
+        group.slots[at].instruction,
+        before.predicates,
+      )
+    }
+  }
+
+  // No register is ever written twice.
+  claim if succeeds {
+    every later, slot in group.slots {
+      every earlier in 0..later {
+        register = slot.instruction.register
+        not (rules.writes_register(slot.instruction, before, register)
+          and rules.writes_register(group.slots[earlier].instruction, before, register))
+      }
+    }
+  }
 
   // A trap changes nothing.
   claim if fails { identical(state, before) }
@@ -77,6 +103,7 @@ pub inline fn run_group(edit state: State, group: Group, edit scratch: Scratch) 
   var changes = Changes {}, exit = Exit.fall_through
   for index, entry in group.slots {
     invariant 0 <= write_count <= index and 0 <= store_count <= index
+    invariant is_free_of_conflicts(group.slots[..index], before.predicates)
     invariant every write in writes[..write_count] {
       any slot in group.slots {
         rules.writes_register(slot.instruction, before, write.register)
@@ -163,6 +190,14 @@ inline fn commit_stores(edit bytes: [u8], stores: [Store]) {
   }
 
   for store in stores { store.access.store(edit bytes, store.value) }
+}
+
+spec fn is_free_of_conflicts(slots: [Slot], word: u64) -> Bool {
+  every later, slot in slots {
+    every earlier in 0..later {
+      not rules.conflict(slots[earlier].instruction, slot.instruction, word)
+    }
+  }
 }
 
 spec fn is_access_of(access: Access, slot: Instruction, state: State) -> Bool {

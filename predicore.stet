@@ -9,6 +9,7 @@ import ./issue { State }
 import ./predicates
 import ./predictor { Guess }
 import ./program { Group }
+import ./rules
 
 pub const issue_width = program.issue_width
 pub const default_penalty = 8
@@ -50,6 +51,7 @@ pub type Core {
   pub readonly next_group: Size,
   pub readonly counts: Counts,
 }
+  claim rules.is_set(@state.predicates, 0)
 
 pub fn assemble(source: Str) -> List<u8> fails BadAssembly { assembler.assemble(source) }
 

@@ -2,6 +2,7 @@
 
 import ./conflicts
 import ./instruction { Flaw, Instruction }
+import ./rules
 
 pub const issue_width = 6
 pub const word_size = 8
@@ -11,6 +12,16 @@ pub data Slot { instruction: Instruction, rivals: u64 }
 
 // Instructions that issue together, in one cycle.
 pub type Group { pub readonly slots: List<Slot> } where 1 <= slots.size <= issue_width
+  claim every at, slot in @slots {
+    every word: u64 {
+      if rules.is_set(word, 0) {
+        ((slot.rivals & word) != 0) == any earlier in 0..at {
+          rules.share_a_target(@slots[earlier].instruction, slot.instruction)
+            and rules.is_active(@slots[earlier].instruction, word)
+        }
+      }
+    }
+  }
 
 fn Group.new(members: [Instruction]) -> Group {
   require 1 <= members.size <= issue_width

@@ -40,3 +40,39 @@ pub spec fn stores_to(slot: Instruction, state: State, address: Int) -> Bool {
 pub spec fn writes_register(slot: Instruction, state: State, register: Int) -> Bool {
   is_enabled(slot, state) and slot.operation.kind is :compute | :load and slot.register == register
 }
+
+// Whether two slots of one group can't both take effect, given the predicates.
+pub spec fn conflict(a: Instruction, b: Instruction, word: u64) -> Bool {
+  is_active(a, word) and is_active(b, word) and share_a_target(a, b)
+}
+
+// A clearing comparison writes whatever its guard is.
+pub spec fn is_active(slot: Instruction, word: u64) -> Bool {
+  is_set(word, slot.guard) or slot.operation is :cmp_unc
+}
+
+pub spec fn share_a_target(a: Instruction, b: Instruction) -> Bool {
+  match a.operation.kind {
+    :compute | :load => b.operation.kind is :compute | :load and a.register == b.register
+    :compare => pull_apart(a, b, a.first) or pull_apart(a, b, a.second)
+    :branch | :halt => b.operation.kind is :branch | :halt
+    :store => false
+  }
+}
+
+spec fn pull_apart(a: Instruction, b: Instruction, predicate: Predicate) -> Bool {
+  can_give(a, predicate, true) and can_give(b, predicate, false)
+    or can_give(a, predicate, false) and can_give(b, predicate, true)
+}
+
+// Whether there's any way for this slot to give the predicate that value.
+pub spec fn can_give(slot: Instruction, predicate: Predicate, value: Bool) -> Bool {
+  is_first = predicate == slot.first
+  is_second = predicate == slot.second
+  predicate != 0 and match slot.operation {
+    :cmp | :cmp_unc => is_first or is_second
+    :cmp_and => if value { is_second } else { is_first }
+    :cmp_or => if value { is_first } else { is_second }
+    else => false
+  }
+}
