@@ -2,7 +2,7 @@
 // held back until all the slots have run, so a trap leaves nothing half done.
 
 import ./conflicts
-import ./instruction { Instruction, Operation, Register, register_count }
+import ./instruction { Instruction, Operation, Predicate, Register, register_count }
 import ./memory { Access }
 import ./predicates { Changes }
 import ./program { Group, Slot, issue_width }
@@ -49,7 +49,7 @@ pub inline fn run_group(edit state: State, group: Group, edit scratch: Scratch) 
   claim rules.is_set(state.predicates, 0)
 
   // A group never runs if two of its slots conflict, and a conflict is only reported if they do.
-  claim if succeeds { is_free_of_conflicts(group.slots, before.predicates) }
+  claim if succeeds { rules.is_free_of_conflicts(group.slots, before.predicates) }
   claim if fails Fault { slot: at, cause: :conflict } {
     any earlier in 0..at {
       rules.conflict(
@@ -71,6 +71,19 @@ pub inline fn run_group(edit state: State, group: Group, edit scratch: Scratch) 
     }
   }
 
+  claim if succeeds {
+    every predicate: Predicate {
+      rules.is_set(state.predicates, predicate) == rules.value_after(group.slots, before, predicate)
+    }
+  }
+
+  // No other slot can spoil a pair: it's left opposite, or both false under an untaken condition.
+  claim if succeeds {
+    every slot in group.slots {
+      rules.pair_is_right(slot.instruction, before, state.predicates)
+    }
+  }
+
   // A trap changes nothing.
   claim if fails { identical(state, before) }
 
@@ -79,6 +92,10 @@ pub inline fn run_group(edit state: State, group: Group, edit scratch: Scratch) 
     at < group.slots.size
       and (rules.is_enabled(group.slots[at].instruction, before)
         or group.slots[at].instruction.operation is :cmp_unc and cause is :conflict)
+  }
+
+  claim if fails Fault { slot: at, cause } {
+    cause is :conflict or rules.can_fault(group.slots[at].instruction)
   }
 
   // A byte or a register only changes if a slot with a true guard writes to it.
@@ -103,7 +120,19 @@ pub inline fn run_group(edit state: State, group: Group, edit scratch: Scratch) 
   var changes = Changes {}, exit = Exit.fall_through
   for index, entry in group.slots {
     invariant 0 <= write_count <= index and 0 <= store_count <= index
-    invariant is_free_of_conflicts(group.slots[..index], before.predicates)
+    invariant rules.is_free_of_conflicts(group.slots[..index], before.predicates)
+    invariant every predicate: Predicate {
+      rules.is_set(changes.set, predicate) == any slot in group.slots[..index] {
+        rules.gives(slot.instruction, before, predicate, true)
+      }
+    }
+
+    invariant every predicate: Predicate {
+      rules.is_set(changes.cleared, predicate) == any slot in group.slots[..index] {
+        rules.gives(slot.instruction, before, predicate, false)
+      }
+    }
+
     invariant every write in writes[..write_count] {
       any slot in group.slots {
         rules.writes_register(slot.instruction, before, write.register)
@@ -190,14 +219,6 @@ inline fn commit_stores(edit bytes: [u8], stores: [Store]) {
   }
 
   for store in stores { store.access.store(edit bytes, store.value) }
-}
-
-spec fn is_free_of_conflicts(slots: [Slot], word: u64) -> Bool {
-  every later, slot in slots {
-    every earlier in 0..later {
-      not rules.conflict(slots[earlier].instruction, slot.instruction, word)
-    }
-  }
 }
 
 spec fn is_access_of(access: Access, slot: Instruction, state: State) -> Bool {

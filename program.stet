@@ -12,6 +12,7 @@ pub data Slot { instruction: Instruction, rivals: u64 }
 
 // Instructions that issue together, in one cycle.
 pub type Group { pub readonly slots: List<Slot> } where 1 <= slots.size <= issue_width
+  claim every slot in @slots { slot.instruction.flaw() is none }
   claim every at, slot in @slots {
     every word: u64 {
       if rules.is_set(word, 0) {
@@ -25,6 +26,7 @@ pub type Group { pub readonly slots: List<Slot> } where 1 <= slots.size <= issue
 
 fn Group.new(members: [Instruction]) -> Group {
   require 1 <= members.size <= issue_width
+  proved require every member in members { member.flaw() is none }
 
   Group {
     slots: List.filled_by(members.size, at => {

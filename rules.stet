@@ -3,6 +3,7 @@
 
 import ./instruction { Instruction, Predicate }
 import ./issue { State }
+import ./program { Slot }
 
 pub spec fn is_set(word: u64, predicate: Predicate) -> Bool { has_bit(word, predicate) }
 
@@ -46,6 +47,14 @@ pub spec fn conflict(a: Instruction, b: Instruction, word: u64) -> Bool {
   is_active(a, word) and is_active(b, word) and share_a_target(a, b)
 }
 
+pub spec fn is_free_of_conflicts(slots: [Slot], word: u64) -> Bool {
+  every later, slot in slots {
+    every earlier in 0..later {
+      not conflict(slots[earlier].instruction, slot.instruction, word)
+    }
+  }
+}
+
 // A clearing comparison writes whatever its guard is.
 pub spec fn is_active(slot: Instruction, word: u64) -> Bool {
   is_set(word, slot.guard) or slot.operation is :cmp_unc
@@ -75,4 +84,65 @@ pub spec fn can_give(slot: Instruction, predicate: Predicate, value: Bool) -> Bo
     :cmp_or => if value { is_first } else { is_second }
     else => false
   }
+}
+
+// The result of a comparison's test.
+pub spec fn passes(slot: Instruction, state: State) -> Bool {
+  left = left_of(slot, state)
+  right = right_of(slot, state)
+  match slot.relation {
+    :eq => left == right
+    :ne => left != right
+    :lt => left < right
+    :le => left <= right
+    :gt => left > right
+    :ge => left >= right
+    :ltu => unsigned(left) < unsigned(right)
+    :leu => unsigned(left) <= unsigned(right)
+    :gtu => unsigned(left) > unsigned(right)
+    :geu => unsigned(left) >= unsigned(right)
+  }
+}
+
+spec fn unsigned(number: Int) -> Int {
+  if number < 0 { number + (1 << 64) } else { number }
+}
+
+// Whether this slot does give the predicate that value.
+pub spec fn gives(slot: Instruction, state: State, predicate: Predicate, value: Bool) -> Bool {
+  if not is_enabled(slot, state) {
+    return slot.operation is :cmp_unc
+      and not value
+      and (predicate == slot.first or predicate == slot.second)
+  }
+
+  passed = passes(slot, state)
+  writes = match slot.operation {
+    :cmp | :cmp_unc => true
+    :cmp_and => not passed
+    :cmp_or => passed
+    else => false
+  }
+
+  writes and predicate == if value == passed { slot.first } else { slot.second }
+}
+
+// A predicate's value after a group. It only asks whether some slot gives a value, so the order of
+// the slots can't matter.
+pub spec fn value_after(slots: [Slot], state: State, predicate: Predicate) -> Bool {
+  predicate == 0
+    or (any slot in slots { gives(slot.instruction, state, predicate, true) })
+    or is_set(state.predicates, predicate)
+      and not (any slot in slots { gives(slot.instruction, state, predicate, false) })
+}
+
+pub spec fn pair_is_right(slot: Instruction, before: State, after: u64) -> Bool {
+  enabled = is_enabled(slot, before)
+  if not (slot.operation is :cmp_unc or slot.operation is :cmp and enabled) { return true }
+  (slot.first == 0 or is_set(after, slot.first) == (enabled and passes(slot, before)))
+    and (slot.second == 0 or is_set(after, slot.second) == (enabled and not passes(slot, before)))
+}
+
+pub spec fn can_fault(slot: Instruction) -> Bool {
+  slot.operation.kind is :load | :store or slot.operation is :div | :rem
 }
