@@ -65,6 +65,9 @@ pub data Instruction {
   ends_group: Bool = false,
 }
 
+// A branch reads its constant as unsigned.
+pub fn Instruction.target(self) -> Size { u32.wrap(@constant) }
+
 pub table Flaw       | description: Str {
   unknown_opcode     | "the opcode is unknown"
   unknown_register   | "there's no such register"

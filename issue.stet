@@ -139,6 +139,7 @@ pub inline fn run_group(edit state: State, group: Group, edit scratch: Scratch) 
       }
     }
 
+    invariant every store in stores[..store_count] { store.access.end() <= state.memory.size }
     invariant every store in stores[..store_count] {
       any slot in group.slots { is_access_of(store.access, slot.instruction, before) }
     }
@@ -184,7 +185,7 @@ pub inline fn run_group(edit state: State, group: Group, edit scratch: Scratch) 
         continue
       }
       :br => {
-        exit = :jump(Int(slot.constant))
+        exit = :jump(slot.target())
         continue
       }
       :halt => {
@@ -213,6 +214,8 @@ inline fn commit_writes(edit registers: [Int; register_count], writes: [Register
 }
 
 inline fn commit_stores(edit bytes: [u8], stores: [Store]) {
+  proved require every store in stores { store.access.end() <= bytes.size }
+
   claim every address in 0..bytes.size {
     bytes[address] == (old bytes)[address]
       or any store in stores { store.access.address <= address < store.access.end() }

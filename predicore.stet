@@ -3,6 +3,9 @@
 
 pub module
 
+// Programs come from outside, so every index and sum here and in the imports has to be proved.
+must only panic explicitly
+
 import ./assembler
 import ./instruction { register_count }
 import ./issue { State }
@@ -41,7 +44,13 @@ pub data Counts {
 }
 
 // The slots that held no instruction at all, in a short group or after a misprediction.
-pub fn Counts.idle(self) -> Int { @cycles * issue_width - @useful - @wasted }
+pub fn Counts.idle(self) -> Int {
+  Int.of(i128(@cycles) * issue_width - @useful - @wasted) else count_is_too_large()
+}
+
+fn add_to(edit count: Int, more: Int) { count = count.checked_add(more) else count_is_too_large() }
+
+fn count_is_too_large() -> never { panic("a count doesn't fit in 63 bits") }
 
 pub type Core {
   groups: List<Group>,
@@ -51,7 +60,12 @@ pub type Core {
   pub readonly next_group: Size,
   pub readonly counts: Counts,
 }
-  claim rules.is_set(@state.predicates, 0)
+  claim rules.is_set(@state.predicates, 0) and @state.registers[0] == 0
+  claim @guesses.size == @groups.size
+  claim @counts.cycles == @counts.groups + @penalty * @counts.mispredictions
+  claim 0 <= @counts.mispredictions <= @counts.groups
+  claim @counts.useful >= 0 and @counts.wasted >= 0
+  claim @counts.groups <= @counts.useful + @counts.wasted <= issue_width * @counts.groups
 
 pub fn assemble(source: Str) -> List<u8> fails BadAssembly { assembler.assemble(source) }
 
@@ -60,6 +74,8 @@ pub fn assemble(source: Str) -> List<u8> fails BadAssembly { assembler.assemble(
 // `penalty` is the cycles that a misprediction costs.
 pub fn Core.new(bytes: [u8], take memory: List<u8> = [], penalty: u16 = default_penalty) -> Core
     fails BadProgram {
+  claim terminates
+
   groups = program.read_groups(bytes)
   Core {
     guesses: List.filled_by(groups.size, Guess.new),
@@ -74,6 +90,12 @@ pub fn Core.new(bytes: [u8], take memory: List<u8> = [], penalty: u16 = default_
 // Runs until the program halts or reaches its end, or pauses it after `max_groups` more groups.
 // Another call carries on from there, so `run(1)` is a single step.
 pub fn Core.run(edit self, max_groups: Size) -> Status fails Trap {
+  claim terminates
+  claim never allocates
+  claim @counts.groups <= old @counts.groups + max_groups
+  claim if succeeds { (result is :halted) == (@next_group >= @groups.size) }
+  claim if succeeds and result is :paused { @counts.groups == old @counts.groups + max_groups }
+
   var scratch = issue.Scratch.new()
   for _ in 0..max_groups {
     group = @groups.get(@next_group) else break
@@ -83,8 +105,8 @@ pub fn Core.run(edit self, max_groups: Size) -> Status fails Trap {
 
     @counts.cycles += 1
     @counts.groups += 1
-    @counts.useful += group.slots.size - issued.wasted
-    @counts.wasted += issued.wasted
+    add_to(edit @counts.useful, group.slots.size - issued.wasted)
+    add_to(edit @counts.wasted, issued.wasted)
 
     next = match issued.exit {
       :fall_through => @next_group + 1
@@ -94,7 +116,7 @@ pub fn Core.run(edit self, max_groups: Size) -> Status fails Trap {
 
     if not @guesses[@next_group].learn(next) {
       @counts.mispredictions += 1
-      @counts.cycles += @penalty
+      add_to(edit @counts.cycles, @penalty)
     }
 
     @next_group = next

@@ -81,8 +81,10 @@ fn check_targets(groups: [Group]) fails BadProgram {
   var at: Size = 0
   for group in groups {
     for slot in group.slots {
-      Instruction { operation, constant, .. } = slot.instruction
-      if operation is :br and not (0 <= constant <= groups.size) { fail :bad_target(at) }
+      if slot.instruction.operation is :br and slot.instruction.target() > groups.size {
+        fail :bad_target(at)
+      }
+
       at += 1
     }
   }
