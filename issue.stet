@@ -94,8 +94,9 @@ pub inline fn run_group(edit state: State, group: Group, edit scratch: Scratch) 
         or group.slots[at].instruction.operation is :cmp_unc and cause is :conflict)
   }
 
+  // Nor does any other slot trap without a reason.
   claim if fails Fault { slot: at, cause } {
-    cause is :conflict or rules.can_fault(group.slots[at].instruction)
+    rules.deserves(group.slots[at].instruction, before, cause)
   }
 
   // A byte or a register only changes if a slot with a true guard writes to it.
@@ -226,8 +227,9 @@ inline fn commit_stores(edit bytes: [u8], stores: [Store]) {
 
 spec fn is_access_of(access: Access, slot: Instruction, state: State) -> Bool {
   rules.is_enabled(slot, state)
+    and slot.operation.kind is :store
     and access.address == rules.address_of(slot, state)
-    and access.width == rules.stored_size(slot)
+    and access.width == rules.access_size(slot)
 }
 
 // The rivals come first, since most slots have none that's true.

@@ -2,7 +2,7 @@
 // code that it judges.
 
 import ./instruction { Instruction, Predicate }
-import ./issue { State }
+import ./issue { Cause, State }
 import ./program { Slot }
 
 pub spec fn is_set(word: u64, predicate: Predicate) -> Bool { has_bit(word, predicate) }
@@ -21,12 +21,12 @@ pub spec fn address_of(slot: Instruction, state: State) -> Int {
   Int.wrap(left_of(slot, state) + right_of(slot, state))
 }
 
-pub spec fn stored_size(slot: Instruction) -> Int {
+pub spec fn access_size(slot: Instruction) -> Int {
   match slot.operation {
-    :st1 => 1
-    :st2 => 2
-    :st4 => 4
-    :st8 => 8
+    :ld1 | :st1 => 1
+    :ld2 | :st2 => 2
+    :ld4 | :st4 => 4
+    :ld8 | :st8 => 8
     else => 0
   }
 }
@@ -34,7 +34,9 @@ pub spec fn stored_size(slot: Instruction) -> Int {
 // Whether this is a store with a true guard, and the address is one of its bytes.
 pub spec fn stores_to(slot: Instruction, state: State, address: Int) -> Bool {
   start = address_of(slot, state)
-  is_enabled(slot, state) and start <= address < start + stored_size(slot)
+  is_enabled(slot, state)
+    and slot.operation.kind is :store
+    and start <= address < start + access_size(slot)
 }
 
 // Whether this is arithmetic or a load, with a true guard, whose result goes to the register.
@@ -143,6 +145,15 @@ pub spec fn pair_is_right(slot: Instruction, before: State, after: u64) -> Bool 
     and (slot.second == 0 or is_set(after, slot.second) == (enabled and not passes(slot, before)))
 }
 
-pub spec fn can_fault(slot: Instruction) -> Bool {
-  slot.operation.kind is :load | :store or slot.operation is :div | :rem
+// Whether a slot has what it takes to cause this trap. For the causes that involve a second slot,
+// that's only part of the reason.
+pub spec fn deserves(slot: Instruction, state: State, cause: Cause) -> Bool {
+  match cause {
+    :conflict => slot.operation.kind is not :store
+    :overlapping_stores => slot.operation.kind is :store
+    :divide_by_zero => slot.operation is :div | :rem and right_of(slot, state) == 0
+    :bad_address(address) => slot.operation.kind is :load | :store
+      and address == address_of(slot, state)
+      and (address < 0 or address + access_size(slot) > state.memory.size)
+  }
 }
