@@ -20,3 +20,14 @@
 6. Every instruction that issues is counted once, as useful or as wasted, and the cycles add up.
 7. No bytes that I pass in can crash my program or hang it. They're refused, they trap, or they stop
    at my limit.
+
+## Other rules that a user would notice
+- The whole program is checked before any of it runs, so a bad instruction is refused even if it's
+  never reached or its guard is never true.
+- Writing r0, or naming one predicate other than p0 for both of a comparison's results, is refused.
+- Bytes whose last instruction has no stop bit are refused as cut short. Assembly needs no final `;;`.
+- An empty program is valid, and halts in no cycles.
+- A trap names the first slot at fault, and for a conflict or an overlap, the later of the two.
+- The smallest number divided by -1 wraps to itself, and doesn't trap.
+- A `.unc` that clears its pair under a false guard is counted as wasted.
+- `br` and `halt` are predicted even under p0, so the first run of one that skips a group pays the penalty.
