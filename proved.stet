@@ -1,6 +1,5 @@
 // This file is only here for its proofs, and the package's users can't import it.
 
-import lemmas
 import ./instruction { Instruction, Predicate }
 import ./issue { Scratch, State }
 import ./program { Group, Slot }
@@ -19,7 +18,6 @@ pub fn order_is_ignored(group: Group, reordered: Group, state: State) -> Bool {
   other = predicates_after(reordered, state)
   if one is some(a) and other is some(b) {
     prove every k in 0..64 { rules.is_set(a, u8(k)) == rules.is_set(b, u8(k)) }
-    proof lemmas.same_bits_are_equal(a, b)
   }
 
   one == other
