@@ -60,6 +60,14 @@ pub inline fn run_group(edit state: State, group: Group, edit scratch: Scratch) 
     }
   }
 
+  // The same goes for stores that overlap, so one with a false guard can't make another trap.
+  claim if succeeds { rules.is_free_of_overlaps(group.slots, before) }
+  claim if fails Fault { slot: at, cause: :overlapping_stores } {
+    any earlier in 0..at {
+      rules.overlap(group.slots[earlier].instruction, group.slots[at].instruction, before)
+    }
+  }
+
   // No register is ever written twice.
   claim if succeeds {
     every later, slot in group.slots {
@@ -142,7 +150,14 @@ pub inline fn run_group(edit state: State, group: Group, edit scratch: Scratch) 
 
     invariant every store in stores[..store_count] { store.access.end() <= state.memory.size }
     invariant every store in stores[..store_count] {
-      any slot in group.slots { is_access_of(store.access, slot.instruction, before) }
+      any slot in group.slots[..index] { is_access_of(store.access, slot.instruction, before) }
+    }
+
+    invariant rules.is_free_of_overlaps(group.slots[..index], before)
+    invariant every slot in group.slots[..index] {
+      if rules.is_enabled(slot.instruction, before) and slot.instruction.operation.kind is :store {
+        any store in stores[..store_count] { is_access_of(store.access, slot.instruction, before) }
+      }
     }
 
     slot = entry.instruction

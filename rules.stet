@@ -39,6 +39,21 @@ pub spec fn stores_to(slot: Instruction, state: State, address: Int) -> Bool {
     and start <= address < start + access_size(slot)
 }
 
+// Whether both are stores with true guards, and they share a byte. If they share any, they share
+// the first byte of the one that starts higher.
+pub spec fn overlap(a: Instruction, b: Instruction, state: State) -> Bool {
+  address = max(address_of(a, state), address_of(b, state))
+  stores_to(a, state, address) and stores_to(b, state, address)
+}
+
+pub spec fn is_free_of_overlaps(slots: [Slot], state: State) -> Bool {
+  every later, slot in slots {
+    every earlier in 0..later {
+      not overlap(slots[earlier].instruction, slot.instruction, state)
+    }
+  }
+}
+
 // Whether this is arithmetic or a load, with a true guard, whose result goes to the register.
 pub spec fn writes_register(slot: Instruction, state: State, register: Int) -> Bool {
   is_enabled(slot, state) and slot.operation.kind is :compute | :load and slot.register == register
