@@ -119,6 +119,16 @@ pub inline fn run_group(edit state: State, group: Group, edit scratch: Scratch) 
       or any slot in group.slots { rules.writes_register(slot.instruction, before, register) }
   }
 
+  // A write with a true guard lands, with the value that the state before the group gives it.
+  claim if succeeds {
+    every slot in group.slots {
+      register = slot.instruction.register
+      if rules.writes_register(slot.instruction, before, register) {
+        rules.result_of(slot.instruction, before) == state.registers[register]
+      }
+    }
+  }
+
   claim if succeeds {
     result.wasted == group.slots.count(slot => not rules.is_enabled(slot.instruction, before))
   }
@@ -143,8 +153,12 @@ pub inline fn run_group(edit state: State, group: Group, edit scratch: Scratch) 
     }
 
     invariant every write in writes[..write_count] {
-      any slot in group.slots {
-        rules.writes_register(slot.instruction, before, write.register)
+      any slot in group.slots[..index] { is_write_of(write, slot.instruction, before) }
+    }
+
+    invariant every slot in group.slots[..index] {
+      if rules.writes_register(slot.instruction, before, slot.instruction.register) {
+        any write in writes[..write_count] { write.register == slot.instruction.register }
       }
     }
 
@@ -210,6 +224,7 @@ pub inline fn run_group(edit state: State, group: Group, edit scratch: Scratch) 
       }
     }
 
+    prove rules.result_of(slot, before) == value by { cases slot.operation }
     writes[write_count] = RegisterWrite { register: slot.register, value }
     write_count += 1
   }
@@ -222,8 +237,13 @@ pub inline fn run_group(edit state: State, group: Group, edit scratch: Scratch) 
 
 inline fn commit_writes(edit registers: [Int; register_count], writes: [RegisterWrite]) {
   claim every register in 0..register_count {
-    registers[register] == (old registers)[register]
-      or any write in writes { write.register == register }
+    if any write in writes { write.register == register } {
+      any write in writes {
+        write.register == register and write.value == registers[register]
+      }
+    } else {
+      registers[register] == (old registers)[register]
+    }
   }
 
   for write in writes { registers[write.register] = write.value }
@@ -238,6 +258,10 @@ inline fn commit_stores(edit bytes: [u8], stores: [Store]) {
   }
 
   for store in stores { store.access.store(edit bytes, store.value) }
+}
+
+spec fn is_write_of(write: RegisterWrite, slot: Instruction, state: State) -> Bool {
+  rules.writes_register(slot, state, write.register) and rules.result_of(slot, state) == write.value
 }
 
 spec fn is_access_of(access: Access, slot: Instruction, state: State) -> Bool {

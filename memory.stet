@@ -32,6 +32,8 @@ pub fn Access.overlaps(self, other: Access) -> Bool {
 pub fn Access.load(self, bytes: [u8]) -> Int {
   require @end() <= bytes.size
 
+  claim result == Int.wrap(little_endian(bytes[@address..@end()]))
+
   match @width {
     1 => Int(bytes[@address])
     2 => Int(bytes.load_le16(@address))

@@ -31,6 +31,10 @@ pub spec fn access_size(slot: Instruction) -> Int {
   }
 }
 
+pub spec fn is_inside_memory(slot: Instruction, state: State) -> Bool {
+  0 <= address_of(slot, state) <= state.memory.size - access_size(slot)
+}
+
 // Whether this is a store with a true guard, and the address is one of its bytes.
 pub spec fn stores_to(slot: Instruction, state: State, address: Int) -> Bool {
   start = address_of(slot, state)
@@ -57,6 +61,31 @@ pub spec fn is_free_of_overlaps(slots: [Slot], state: State) -> Bool {
 // Whether this is arithmetic or a load, with a true guard, whose result goes to the register.
 pub spec fn writes_register(slot: Instruction, state: State, register: Int) -> Bool {
   is_enabled(slot, state) and slot.operation.kind is :compute | :load and slot.register == register
+}
+
+// What arithmetic or a load gives its register. It's none if the slot can't produce a value.
+pub spec fn result_of(slot: Instruction, state: State) -> Int? {
+  left = left_of(slot, state)
+  right = right_of(slot, state)
+  places = right.floor_mod(64)
+  match slot.operation {
+    :add => Int.wrap(left + right)
+    :sub => Int.wrap(left - right)
+    :mul => Int.wrap(left * right)
+    :div if right != 0 => Int.wrap(left / right)
+    :rem if right != 0 => left % right
+    :bit_and => left & right
+    :bit_or => left | right
+    :xor => left ^ right
+    :shl => Int.wrap(left << places)
+    :shr => Int.wrap(unsigned(left) >> places)
+    :sar => left >> places
+    :ld1 | :ld2 | :ld4 | :ld8 if is_inside_memory(slot, state) => {
+      start = address_of(slot, state)
+      Int.wrap(little_endian(state.memory[start..start + access_size(slot)]))
+    }
+    else => none
+  }
 }
 
 // Whether two slots of one group can't both take effect, given the predicates.
