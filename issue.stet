@@ -130,6 +130,16 @@ pub inline fn run_group(edit state: State, group: Group, edit scratch: Scratch) 
   }
 
   claim if succeeds {
+    every slot in group.slots {
+      every address in 0..state.memory.size {
+        if rules.stores_to(slot.instruction, before, address) {
+          rules.stored_byte(slot.instruction, before, address) == state.memory[address]
+        }
+      }
+    }
+  }
+
+  claim if succeeds {
     result.wasted == group.slots.count(slot => not rules.is_enabled(slot.instruction, before))
   }
 
@@ -164,13 +174,14 @@ pub inline fn run_group(edit state: State, group: Group, edit scratch: Scratch) 
 
     invariant every store in stores[..store_count] { store.access.end() <= state.memory.size }
     invariant every store in stores[..store_count] {
-      any slot in group.slots[..index] { is_access_of(store.access, slot.instruction, before) }
+      any slot in group.slots[..index] { is_store_of(store, slot.instruction, before) }
     }
 
+    invariant are_apart(stores[..store_count])
     invariant rules.is_free_of_overlaps(group.slots[..index], before)
     invariant every slot in group.slots[..index] {
       if rules.is_enabled(slot.instruction, before) and slot.instruction.operation.kind is :store {
-        any store in stores[..store_count] { is_access_of(store.access, slot.instruction, before) }
+        any store in stores[..store_count] { is_store_of(store, slot.instruction, before) }
       }
     }
 
@@ -251,24 +262,37 @@ inline fn commit_writes(edit registers: [Int; register_count], writes: [Register
 
 inline fn commit_stores(edit bytes: [u8], stores: [Store]) {
   proved require every store in stores { store.access.end() <= bytes.size }
+  proved require are_apart(stores)
 
+  claim every store in stores { store.access.holds(bytes, store.value) }
   claim every address in 0..bytes.size {
     bytes[address] == (old bytes)[address]
       or any store in stores { store.access.address <= address < store.access.end() }
   }
 
-  for store in stores { store.access.store(edit bytes, store.value) }
+  for done, store in stores {
+    invariant every earlier in stores[..done] { earlier.access.holds(bytes, earlier.value) }
+
+    store.access.store(edit bytes, store.value)
+  }
+}
+
+spec fn are_apart(stores: [Store]) -> Bool {
+  every later, store in stores {
+    every earlier in 0..later { not stores[earlier].access.overlaps(store.access) }
+  }
 }
 
 spec fn is_write_of(write: RegisterWrite, slot: Instruction, state: State) -> Bool {
   rules.writes_register(slot, state, write.register) and rules.result_of(slot, state) == write.value
 }
 
-spec fn is_access_of(access: Access, slot: Instruction, state: State) -> Bool {
+spec fn is_store_of(store: Store, slot: Instruction, state: State) -> Bool {
   rules.is_enabled(slot, state)
     and slot.operation.kind is :store
-    and access.address == rules.address_of(slot, state)
-    and access.width == rules.access_size(slot)
+    and store.access.address == rules.address_of(slot, state)
+    and store.access.width == rules.access_size(slot)
+    and store.value == state.registers[slot.register]
 }
 
 // The rivals come first, since most slots have none that's true.

@@ -1,6 +1,7 @@
 // Loads and stores of 1, 2, 4 or 8 bytes, which are little-endian and needn't be aligned.
 
 import ./instruction { Operation }
+import ./rules
 
 pub type Width = Int where it is 1 | 2 | 4 | 8
 
@@ -24,6 +25,12 @@ pub fn access(bytes: [u8], address: Int, width: Width) -> Access? {
 
 pub fn Access.end(self) -> Int { @address + @width }
 
+// Whether its bytes are the value's low bytes.
+pub spec fn Access.holds(self, bytes: [u8], value: Int) -> Bool {
+  @end() <= bytes.size
+    and every at in @address..@end() { bytes[at] == rules.byte_in(value, at - @address) }
+}
+
 pub fn Access.overlaps(self, other: Access) -> Bool {
   @address < other.end() and other.address < @end()
 }
@@ -44,6 +51,9 @@ pub fn Access.load(self, bytes: [u8]) -> Int {
 
 pub fn Access.store(self, edit bytes: [u8], value: Int) {
   require @end() <= bytes.size
+
+  claim @holds(bytes, value)
+  claim every at in 0..bytes.size { @address <= at < @end() or bytes[at] == (old bytes)[at] }
 
   match @width {
     1 => bytes[@address] = u8.wrap(value)

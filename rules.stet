@@ -43,6 +43,18 @@ pub spec fn stores_to(slot: Instruction, state: State, address: Int) -> Bool {
     and start <= address < start + access_size(slot)
 }
 
+// The byte that a store puts at one of its addresses.
+pub spec fn stored_byte(slot: Instruction, state: State, address: Int) -> u8? {
+  byte_in(state.registers[slot.register], address - address_of(slot, state))
+}
+
+// One of a number's eight bytes, counting from the lowest.
+pub spec fn byte_in(number: Int, place: Int) -> u8? {
+  opaque
+
+  if 0 <= place < 8 { byte_of(u64.wrap(number), place) } else { none }
+}
+
 // Whether both are stores with true guards, and they share a byte. If they share any, they share
 // the first byte of the one that starts higher.
 pub spec fn overlap(a: Instruction, b: Instruction, state: State) -> Bool {
