@@ -48,6 +48,10 @@ pub inline fn run_group(edit state: State, group: Group, edit scratch: Scratch) 
 
   claim rules.is_set(state.predicates, 0)
 
+  // A group traps exactly when it has a reason to, and names the first slot that gives it one.
+  claim succeeds == rules.can_run(group.slots, before)
+  claim if fails Fault { slot: at, .. } { rules.can_run(group.slots[..at], before) }
+
   // A group never runs if two of its slots conflict, and a conflict is only reported if they do.
   claim if succeeds { rules.is_free_of_conflicts(group.slots, before.predicates) }
   claim if fails Fault { slot: at, cause: :conflict } {
@@ -149,6 +153,7 @@ pub inline fn run_group(edit state: State, group: Group, edit scratch: Scratch) 
   var changes = Changes {}, exit = Exit.fall_through
   for index, entry in group.slots {
     invariant 0 <= write_count <= index and 0 <= store_count <= index
+    invariant every slot in group.slots[..index] { not rules.traps_alone(slot.instruction, before) }
     invariant rules.is_free_of_conflicts(group.slots[..index], before.predicates)
     invariant every predicate: Predicate {
       rules.is_set(changes.set, predicate) == any slot in group.slots[..index] {

@@ -201,6 +201,20 @@ pub spec fn pair_is_right(slot: Instruction, before: State, after: u64) -> Bool 
     and (slot.second == 0 or is_set(after, slot.second) == (enabled and not passes(slot, before)))
 }
 
+// Whether a slot would trap even in a group of its own.
+pub spec fn traps_alone(slot: Instruction, state: State) -> Bool {
+  is_enabled(slot, state)
+    and (slot.operation is :div | :rem and right_of(slot, state) == 0
+      or slot.operation.kind is :load | :store and not is_inside_memory(slot, state))
+}
+
+// Whether these slots can run as a group, with no trap.
+pub spec fn can_run(slots: [Slot], state: State) -> Bool {
+  is_free_of_conflicts(slots, state.predicates)
+    and is_free_of_overlaps(slots, state)
+    and every slot in slots { not traps_alone(slot.instruction, state) }
+}
+
 // Whether a slot has what it takes to cause this trap. For the causes that involve a second slot,
 // that's only part of the reason.
 pub spec fn deserves(slot: Instruction, state: State, cause: Cause) -> Bool {
