@@ -147,6 +147,8 @@ pub inline fn run_group(edit state: State, group: Group, edit scratch: Scratch) 
     result.wasted == group.slots.count(slot => not rules.is_enabled(slot.instruction, before))
   }
 
+  claim if succeeds { rules.leaves_by(group.slots, before, result.exit) }
+
   edit writes = scratch.writes
   edit stores = scratch.stores
   var write_count = 0, store_count = 0, wasted = 0
@@ -154,6 +156,7 @@ pub inline fn run_group(edit state: State, group: Group, edit scratch: Scratch) 
   for index, entry in group.slots {
     invariant 0 <= write_count <= index and 0 <= store_count <= index
     invariant every slot in group.slots[..index] { not rules.traps_alone(slot.instruction, before) }
+    invariant rules.leaves_by(group.slots[..index], before, exit)
     invariant rules.is_free_of_conflicts(group.slots[..index], before.predicates)
     invariant every predicate: Predicate {
       rules.is_set(changes.set, predicate) == any slot in group.slots[..index] {

@@ -2,7 +2,7 @@
 // code that it judges.
 
 import ./instruction { Instruction, Predicate }
-import ./issue { Cause, State }
+import ./issue { Cause, Exit, State }
 import ./program { Slot }
 
 pub spec fn is_set(word: u64, predicate: Predicate) -> Bool { has_bit(word, predicate) }
@@ -199,6 +199,26 @@ pub spec fn pair_is_right(slot: Instruction, before: State, after: u64) -> Bool 
   if not (slot.operation is :cmp_unc or slot.operation is :cmp and enabled) { return true }
   (slot.first == 0 or is_set(after, slot.first) == (enabled and passes(slot, before)))
     and (slot.second == 0 or is_set(after, slot.second) == (enabled and not passes(slot, before)))
+}
+
+// Whether this is a branch or a halt with a true guard.
+pub spec fn is_taken(slot: Instruction, state: State) -> Bool {
+  is_enabled(slot, state) and slot.operation is :br | :halt
+}
+
+// Whether a group leaves this way. One that can run has at most one slot that's taken.
+pub spec fn leaves_by(slots: [Slot], state: State, exit: Exit) -> Bool {
+  if exit is :fall_through {
+    every slot in slots { not is_taken(slot.instruction, state) }
+  } else {
+    any slot in slots {
+      is_taken(slot.instruction, state) and exit == exit_of(slot.instruction)
+    }
+  }
+}
+
+spec fn exit_of(slot: Instruction) -> Exit {
+  if slot.operation is :br { :jump(u32.wrap(slot.constant)) } else { :halt }
 }
 
 // Whether a slot would trap even in a group of its own.
