@@ -83,11 +83,8 @@ pub inline fn run_group(edit state: State, group: Group, edit scratch: Scratch) 
     }
   }
 
-  claim if succeeds {
-    every predicate: Predicate {
-      rules.is_set(state.predicates, predicate) == rules.value_after(group.slots, before, predicate)
-    }
-  }
+  // Every predicate, register and byte ends up as the slots say, going by the state before them.
+  claim if succeeds { rules.leads_to(group.slots, before, state) }
 
   // No other slot can spoil a pair: it's left opposite, or both false under an untaken condition.
   claim if succeeds {
@@ -123,30 +120,7 @@ pub inline fn run_group(edit state: State, group: Group, edit scratch: Scratch) 
       or any slot in group.slots { rules.writes_register(slot.instruction, before, register) }
   }
 
-  // A write with a true guard lands, with the value that the state before the group gives it.
-  claim if succeeds {
-    every slot in group.slots {
-      register = slot.instruction.register
-      if rules.writes_register(slot.instruction, before, register) {
-        rules.result_of(slot.instruction, before) == state.registers[register]
-      }
-    }
-  }
-
-  claim if succeeds {
-    every slot in group.slots {
-      every address in 0..state.memory.size {
-        if rules.stores_to(slot.instruction, before, address) {
-          rules.stored_byte(slot.instruction, before, address) == state.memory[address]
-        }
-      }
-    }
-  }
-
-  claim if succeeds {
-    result.wasted == group.slots.count(slot => not rules.is_enabled(slot.instruction, before))
-  }
-
+  claim if succeeds { result.wasted == rules.wasted_in(group.slots, before) }
   claim if succeeds { rules.leaves_by(group.slots, before, result.exit) }
 
   edit writes = scratch.writes

@@ -1,62 +1,73 @@
 // This file is only here for its proofs, and the package's users can't import it.
 
-import ./instruction { Instruction, Predicate }
-import ./issue { Scratch, State }
+import ./instruction { Instruction, Predicate, register_count }
+import ./issue { Issued, Scratch, State }
 import ./program { Group, Slot }
 import ./rules
 
-// A group of comparisons gives the same predicates in any order, or else traps in every order.
+type Outcome { state: State, issued: Issued }
+
+// Any group gives the same predicates, registers, memory, wasted slots and exit in any order, or
+// else traps in every order.
 pub fn order_is_ignored(group: Group, reordered: Group, state: State) -> Bool {
   proved require rules.is_set(state.predicates, 0)
   proved require is_permutation(instructions(group.slots), instructions(reordered.slots))
-  proved require has_only_comparisons(group.slots)
 
   claim result
 
   proof same_in_any_order(group.slots, reordered.slots, state)
-  one = predicates_after(group, state)
-  other = predicates_after(reordered, state)
+  one = outcome_of(group, state)
+  other = outcome_of(reordered, state)
   if one is some(a) and other is some(b) {
-    prove every k in 0..64 { rules.is_set(a, u8(k)) == rules.is_set(b, u8(k)) }
+    proof same_predicates(group.slots, reordered.slots, state, a.state, b.state)
+    proof same_registers(group.slots, reordered.slots, state, a.state, b.state)
+    proof same_memory(group.slots, reordered.slots, state, a.state, b.state)
+    proof same_exit(group.slots, reordered.slots, state, a.issued.exit, b.issued.exit)
   }
 
   one == other
 }
 
 // Returns none if the group traps.
-fn predicates_after(group: Group, state: State) -> u64? {
+fn outcome_of(group: Group, state: State) -> Outcome? {
   proved require rules.is_set(state.predicates, 0)
-  proved require has_only_comparisons(group.slots)
 
-  claim (result is not none) == rules.is_free_of_conflicts(group.slots, state.predicates)
-  claim if result is some(word) {
-    every predicate: Predicate {
-      rules.is_set(word, predicate) == rules.value_after(group.slots, state, predicate)
-    }
+  claim (result is not none) == rules.can_run(group.slots, state)
+  claim if result is some(outcome) {
+    rules.leads_to(group.slots, state, outcome.state)
+      and rules.leaves_by(group.slots, state, outcome.issued.exit)
+      and outcome.issued.wasted == rules.wasted_in(group.slots, state)
   }
 
   var after = copy state, scratch = Scratch.new()
-  _ = issue.run_group(edit after, group, edit scratch) catch _ { return none }
-  after.predicates
+  issued = issue.run_group(edit after, group, edit scratch) catch _ { return none }
+  Outcome { state: after, issued }
 }
 
 proof fn same_in_any_order(a: [Slot], b: [Slot], state: State) {
   require is_permutation(instructions(a), instructions(b))
 
-  claim has_only_comparisons(a) == has_only_comparisons(b)
-  claim rules.is_free_of_conflicts(a, state.predicates)
-    == rules.is_free_of_conflicts(b, state.predicates)
-  claim every predicate: Predicate {
-    rules.value_after(a, state, predicate) == rules.value_after(b, state, predicate)
-  }
+  claim have_same_instructions(a, b)
+  claim rules.can_run(a, state) == rules.can_run(b, state)
+  claim rules.wasted_in(a, state) == rules.wasted_in(b, state)
 
   permutation_has_same_items(instructions(a), instructions(b))
-  prove every x in a {
-    any y in b { x.instruction == y.instruction }
-  }
+  prove have_same_instructions(a, b)
+  if rules.can_run(a, state) { still_runs(a, b, state) }
+  if rules.can_run(b, state) { still_runs(b, a, state) }
+  permutation_filter(instructions(a), instructions(b), x => not rules.is_enabled(x, state))
+  prove rules.wasted_in(a, state) == instructions(a).count(x => not rules.is_enabled(x, state))
+  prove rules.wasted_in(b, state) == instructions(b).count(x => not rules.is_enabled(x, state))
+}
 
-  prove every y in b {
-    any x in a { x.instruction == y.instruction }
+proof fn still_runs(a: [Slot], b: [Slot], state: State) {
+  require is_permutation(instructions(a), instructions(b)), have_same_instructions(a, b)
+  require rules.can_run(a, state)
+
+  claim rules.can_run(b, state)
+
+  prove every x: Instruction {
+    every y: Instruction { rules.share_a_target(x, y) == rules.share_a_target(y, x) }
   }
 
   permutation_all_pairs(
@@ -64,15 +75,52 @@ proof fn same_in_any_order(a: [Slot], b: [Slot], state: State) {
     instructions(b),
     (x, y) => not rules.conflict(x, y, state.predicates),
   )
-  permutation_all_pairs(
-    instructions(b),
-    instructions(a),
-    (x, y) => not rules.conflict(x, y, state.predicates),
-  )
+  permutation_all_pairs(instructions(a), instructions(b), (x, y) => not rules.overlap(x, y, state))
+}
+
+proof fn same_predicates(a: [Slot], b: [Slot], before: State, one: State, other: State) {
+  require have_same_instructions(a, b)
+  require rules.predicates_are_right(a, before, one), rules.predicates_are_right(b, before, other)
+
+  claim one.predicates == other.predicates
+
+  prove every k in 0..64 {
+    rules.is_set(one.predicates, u8(k)) == rules.is_set(other.predicates, u8(k))
+  }
+}
+
+proof fn same_registers(a: [Slot], b: [Slot], before: State, one: State, other: State) {
+  require have_same_instructions(a, b)
+  require rules.registers_are_right(a, before, one), rules.registers_are_right(b, before, other)
+
+  claim one.registers == other.registers
+
+  prove every n in 0..register_count { one.registers[n] == other.registers[n] }
+}
+
+proof fn same_memory(a: [Slot], b: [Slot], before: State, one: State, other: State) {
+  require have_same_instructions(a, b)
+  require rules.memory_is_right(a, before, one), rules.memory_is_right(b, before, other)
+
+  claim one.memory == other.memory
+
+  prove every at in 0..before.memory.size { one.memory[at] == other.memory[at] }
+}
+
+proof fn same_exit(a: [Slot], b: [Slot], state: State, one: issue.Exit, other: issue.Exit) {
+  require have_same_instructions(a, b), rules.is_free_of_conflicts(a, state.predicates)
+  require rules.leaves_by(a, state, one), rules.leaves_by(b, state, other)
+
+  claim one == other
 }
 
 spec fn instructions(slots: [Slot]) -> [Instruction] { slots.map(slot => slot.instruction) }
 
-spec fn has_only_comparisons(slots: [Slot]) -> Bool {
-  every slot in slots { slot.instruction.operation.kind is :compare }
+spec fn have_same_instructions(a: [Slot], b: [Slot]) -> Bool {
+  (every x in a {
+    any y in b { x.instruction == y.instruction }
+  })
+    and (every y in b {
+      any x in a { x.instruction == y.instruction }
+    })
 }

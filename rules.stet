@@ -1,7 +1,7 @@
 // The words that the claims are written in. None of this is compiled, and it calls none of the
 // code that it judges.
 
-import ./instruction { Instruction, Predicate }
+import ./instruction { Instruction, Predicate, register_count }
 import ./issue { Cause, Exit, State }
 import ./program { Slot }
 
@@ -192,6 +192,55 @@ pub spec fn value_after(slots: [Slot], state: State, predicate: Predicate) -> Bo
     or (any slot in slots { gives(slot.instruction, state, predicate, true) })
     or is_set(state.predicates, predicate)
       and not (any slot in slots { gives(slot.instruction, state, predicate, false) })
+}
+
+// Whether `after` is the state that these slots make of `before`, if they can run.
+pub spec fn leads_to(slots: [Slot], before: State, after: State) -> Bool {
+  predicates_are_right(slots, before, after)
+    and registers_are_right(slots, before, after)
+    and memory_is_right(slots, before, after)
+}
+
+pub spec fn predicates_are_right(slots: [Slot], before: State, after: State) -> Bool {
+  every predicate: Predicate {
+    is_set(after.predicates, predicate) == value_after(slots, before, predicate)
+  }
+}
+
+// Each write with a true guard has landed, and no other register has changed.
+pub spec fn registers_are_right(slots: [Slot], before: State, after: State) -> Bool {
+  has_landed = every slot in slots {
+    register = slot.instruction.register
+    if writes_register(slot.instruction, before, register) {
+      result_of(slot.instruction, before) == after.registers[register]
+    }
+  }
+
+  has_landed and every register in 0..register_count {
+    after.registers[register] == before.registers[register]
+      or any slot in slots { writes_register(slot.instruction, before, register) }
+  }
+}
+
+// Each store with a true guard has landed, and no other byte has changed.
+pub spec fn memory_is_right(slots: [Slot], before: State, after: State) -> Bool {
+  if after.memory.size != before.memory.size { return false }
+  has_landed = every slot in slots {
+    every address in 0..after.memory.size {
+      if stores_to(slot.instruction, before, address) {
+        stored_byte(slot.instruction, before, address) == after.memory[address]
+      }
+    }
+  }
+
+  has_landed and every address in 0..after.memory.size {
+    after.memory[address] == before.memory[address]
+      or any slot in slots { stores_to(slot.instruction, before, address) }
+  }
+}
+
+pub spec fn wasted_in(slots: [Slot], state: State) -> Int {
+  slots.count(slot => not is_enabled(slot.instruction, state))
 }
 
 pub spec fn pair_is_right(slot: Instruction, before: State, after: u64) -> Bool {

@@ -65,6 +65,15 @@ test "three tests combine in one group, in every order" {
   expect pair(finished(any_of, values, [2])) == (values.has(1), not values.has(1))
 }
 
+test "tests accumulate in every order beside a write to the register that they read" {
+  slots = ["cmp.ge.and p1, p2 = r1, 10", "cmp.lt.and p1, p2 = r1, 20", "mov r1 = 100"]
+  order = each([0, 1, 2], [0, 2, 1], [1, 0, 2], [1, 2, 0], [2, 0, 1], [2, 1, 0])
+  value = each(9, 10, 19, 20)
+  core = finished(order.map(at => slots[at]).join(";"), [value], [1])
+
+  expect pair(core) == (value is 10 | 19, value is 9 | 20) and core.register(1) == 100
+}
+
 test "a guard is read before its group's comparisons" {
   core = finished("cmp.eq p1, p2 = r0, 0; (p1) mov r1 = 1; (p2) mov r2 = 1", [], [2])
   expect (core.register(1), core.register(2)) == (0, 1)
