@@ -50,7 +50,7 @@ pub inline fn run_group(edit state: State, group: Group, edit scratch: Scratch) 
 
   // A group traps exactly when it has a reason to, and names the first slot that gives it one.
   claim succeeds == rules.can_run(group.slots, before)
-  claim if fails Fault { slot: at, .. } { rules.can_run(group.slots[..at], before) }
+  claim if fails Fault { slot: at, cause } { rules.is_first_fault(group.slots, before, at, cause) }
 
   // A group never runs if two of its slots conflict, and a conflict is only reported if they do.
   claim if succeeds { rules.is_free_of_conflicts(group.slots, before.predicates) }

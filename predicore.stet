@@ -6,6 +6,8 @@ pub module
 // Programs come from outside, so every index and sum here and in the imports has to be proved.
 must only panic explicitly
 
+part steps
+
 import ./assembler
 import ./instruction { register_count }
 import ./issue { State }
@@ -96,8 +98,26 @@ pub fn Core.run(edit self, max_groups: Size) -> Status fails Trap {
   claim if succeeds { (result is :halted) == (@next_group >= @groups.size) }
   claim if succeeds and result is :paused { @counts.groups == old @counts.groups + max_groups }
 
+  // However a run ends, all of the core is as some whole groups have left it. So each of their
+  // instructions is counted once, and a group that traps leaves no trace, even in the guesses.
+  claim reaches(old self, self, @counts.groups - old @counts.groups)
+  claim if fails { @counts.groups < old @counts.groups + max_groups }
+  claim if fails and max_groups == 1 { identical(self, old self) }
+
+  // A trap names the group that's still next, and its first slot at fault.
+  claim if fails Trap { group: stopped, slot, cause } {
+    stopped == @next_group
+      and stopped < @groups.size
+      and rules.is_first_fault(@groups[stopped].slots, @state, slot, cause)
+  }
+
   var scratch = issue.Scratch.new()
-  for _ in 0..max_groups {
+  for done in 0..max_groups {
+    invariant @counts.groups == old @counts.groups + done
+    invariant reaches(old self, self, done)
+
+    spec before = self
+
     group = @groups.get(@next_group) else break
     issued = issue.run_group(edit @state, group, edit scratch) catch fault {
       fail Trap { group: @next_group, slot: fault.slot, cause: fault.cause }
@@ -120,6 +140,10 @@ pub fn Core.run(edit self, max_groups: Size) -> Status fails Trap {
     }
 
     @next_group = next
+    prove moves_on(group, before, self)
+    prove counts_once(group, before, self)
+    prove is_timed(before, self)
+    prove is_step(before, self)
   }
 
   if @next_group < @groups.size { :paused } else { :halted }

@@ -2,7 +2,7 @@
 // that was right last time has to be wrong twice in a row before it changes, so a loop's exit costs
 // one misprediction and not two.
 
-pub type Guess { next_group: Int, is_confident: Bool }
+pub type Guess { pub readonly next_group: Int, pub readonly is_confident: Bool }
 
 // Until a group has run, the guess is that it doesn't branch.
 pub fn Guess.new(group: Size) -> Guess { Guess { next_group: group + 1, is_confident: false } }

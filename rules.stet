@@ -296,3 +296,15 @@ pub spec fn deserves(slot: Instruction, state: State, cause: Cause) -> Bool {
       and (address < 0 or address + access_size(slot) > state.memory.size)
   }
 }
+
+// Whether the slots before this one could run, and this one then traps with that cause.
+pub spec fn is_first_fault(slots: [Slot], state: State, at: Size, cause: Cause) -> Bool {
+  slot = slots.get(at)?.instruction else return false
+  can_run(slots[..at], state) and deserves(slot, state, cause) and match cause {
+    :conflict => any earlier in 0..at {
+      conflict(slots[earlier].instruction, slot, state.predicates)
+    }
+    :overlapping_stores => any earlier in 0..at { overlap(slots[earlier].instruction, slot, state) }
+    :divide_by_zero | :bad_address(_) => is_enabled(slot, state)
+  }
+}
