@@ -15,12 +15,13 @@ type Mistake { reason: Text }
 // A branch names a label, whose group may not be known until the end of the source.
 type Statement { instruction: Instruction, label: Text?, line: Size }
 
+// No group is empty, so the count of groups can't overflow.
 type Listing {
   statements: List<Statement> = [],
   labels: Map<Text, Size> = Map(),
   finished_groups: Size = 0,
   open_slots: Size = 0,
-}
+} where finished_groups + open_slots <= statements.size
 
 pub fn assemble(source: Str) -> List<u8> fails BadAssembly {
   var listing = Listing {}
@@ -87,8 +88,8 @@ fn Listing.add_statement(edit self, tokens: [Str], line: Size) fails Mistake {
 fn Listing.end_group(edit self) {
   if @open_slots == 0 { return }
   if edit @statements.last() is some(last) { last.instruction.ends_group = true }
-  @finished_groups += 1
   @open_slots = 0
+  @finished_groups += 1
 }
 
 fn Listing.word_for(self, statement: Statement) -> u64 fails Mistake {

@@ -69,7 +69,12 @@ pub type Core {
   claim @counts.useful >= 0 and @counts.wasted >= 0
   claim @counts.groups <= @counts.useful + @counts.wasted <= issue_width * @counts.groups
 
-pub fn assemble(source: Str) -> List<u8> fails BadAssembly { assembler.assemble(source) }
+pub fn assemble(source: Str) -> List<u8> fails BadAssembly {
+  claim terminates
+  claim never panics
+
+  assembler.assemble(source)
+}
 
 // Checks the whole program, and makes a core that's ready to run its first group. Every register
 // is zero, and every predicate but p0 is false. Addresses count from the start of `memory`, and
@@ -77,6 +82,7 @@ pub fn assemble(source: Str) -> List<u8> fails BadAssembly { assembler.assemble(
 pub fn Core.new(bytes: [u8], take memory: List<u8> = [], penalty: u16 = default_penalty) -> Core
     fails BadProgram {
   claim terminates
+  claim never panics
 
   groups = program.read_groups(bytes)
   Core {
@@ -93,6 +99,7 @@ pub fn Core.new(bytes: [u8], take memory: List<u8> = [], penalty: u16 = default_
 // Another call carries on from there, so `run(1)` is a single step.
 pub fn Core.run(edit self, max_groups: Size) -> Status fails Trap {
   claim terminates
+  claim never panics except [count_is_too_large]
   claim never allocates
   claim @counts.groups <= old @counts.groups + max_groups
   claim if succeeds { (result is :halted) == (@next_group >= @groups.size) }
@@ -123,8 +130,8 @@ pub fn Core.run(edit self, max_groups: Size) -> Status fails Trap {
       fail Trap { group: @next_group, slot: fault.slot, cause: fault.cause }
     }
 
-    @counts.cycles += 1
-    @counts.groups += 1
+    add_to(edit @counts.cycles, 1)
+    add_to(edit @counts.groups, 1)
     add_to(edit @counts.useful, group.slots.size - issued.wasted)
     add_to(edit @counts.wasted, issued.wasted)
 
@@ -135,7 +142,7 @@ pub fn Core.run(edit self, max_groups: Size) -> Status fails Trap {
     }
 
     if not @guesses[@next_group].learn(next) {
-      @counts.mispredictions += 1
+      add_to(edit @counts.mispredictions, 1)
       add_to(edit @counts.cycles, @penalty)
     }
 

@@ -2,8 +2,18 @@
 
 import ./instruction { Instruction, Predicate, register_count }
 import ./issue { Issued, Scratch, State }
+import ./predicore { Core }
 import ./program { Group, Slot }
 import ./rules
+
+// A group costs at most 2^16 cycles, so no count is too large until a core has run 2^47 of them.
+pub fn counts_have_room(edit core: Core, max_groups: Size) {
+  proved require core.counts.groups + max_groups < (1 << 47)
+
+  claim never panics
+
+  _ = core.run(max_groups) catch _ { return }
+}
 
 type Outcome { state: State, issued: Issued }
 
