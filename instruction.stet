@@ -11,6 +11,8 @@
 //
 // Fields that an instruction doesn't use must be zero.
 
+import ./layout
+
 pub const register_count = 32
 pub const predicate_count = 64
 
@@ -97,6 +99,8 @@ pub fn Instruction.flaw(self) -> Flaw? {
 pub fn Instruction.encode(self) -> u64 {
   require @flaw() is none
 
+  claim layout.means(result, self)
+
   operand = if @right != 0 { u32(@right) } else { u32.wrap(@constant) }
   (u64(@operation.opcode) + u64(Int(@relation)))
     | (u64(Int(@ends_group)) << 7)
@@ -110,6 +114,7 @@ pub fn Instruction.encode(self) -> u64 {
 
 pub fn decode(word: u64) -> Instruction fails Flaw {
   claim if succeeds { result.flaw() is none }
+  claim if succeeds { layout.means(word, result) }
 
   opcode = u8(word & 0x7f)
   relation_number = if opcode >= Operation.cmp.opcode { opcode & 0x0f } else { 0 }

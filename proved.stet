@@ -15,6 +15,13 @@ pub fn counts_have_room(edit core: Core, max_groups: Size) {
   _ = core.run(max_groups) catch _ { return }
 }
 
+// No instruction without a flaw is refused.
+pub proof fn reads_back(written: Instruction) {
+  require written.flaw() is none
+
+  claim instruction.decode(written.encode()) == written
+}
+
 type Outcome { state: State, issued: Issued }
 
 // Any group gives the same predicates, registers, memory, wasted slots and exit in any order, or

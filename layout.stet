@@ -1,0 +1,66 @@
+// README.md's tables of opcodes and bits, for the claims on loading. Like rules.stet, none of this
+// is compiled, and it calls none of the code that it judges.
+
+import ./instruction { Instruction }
+
+// Whether the word stands for this instruction.
+pub spec fn means(word: u64, meaning: Instruction) -> Bool {
+  opaque
+
+  is_comparison = meaning.operation is :cmp | :cmp_unc | :cmp_and | :cmp_or
+  operand = word >> 32
+  (word & 127) == opcode_of(meaning)
+    and has_bit(word, 7) == meaning.ends_group
+    and ((word >> 8) & 63) == meaning.guard
+    and ((word >> 14) & 63) == (if is_comparison { meaning.first } else { meaning.register })
+    and ((word >> 20) & 63) == meaning.second
+    and ((word >> 26) & 31) == meaning.left
+    and if has_bit(word, 31) {
+      meaning.right == operand and meaning.constant == 0
+    } else {
+      meaning.right == 0 and meaning.constant == i32.wrap(operand)
+    }
+}
+
+spec fn opcode_of(meaning: Instruction) -> Int {
+  relation = match meaning.relation {
+    :eq => 0
+    :ne => 1
+    :lt => 2
+    :le => 3
+    :gt => 4
+    :ge => 5
+    :ltu => 6
+    :leu => 7
+    :gtu => 8
+    :geu => 9
+  }
+
+  match meaning.operation {
+    :add => 0x01
+    :sub => 0x02
+    :mul => 0x03
+    :div => 0x04
+    :rem => 0x05
+    :bit_and => 0x06
+    :bit_or => 0x07
+    :xor => 0x08
+    :shl => 0x09
+    :shr => 0x0a
+    :sar => 0x0b
+    :ld1 => 0x10
+    :ld2 => 0x11
+    :ld4 => 0x12
+    :ld8 => 0x13
+    :st1 => 0x18
+    :st2 => 0x19
+    :st4 => 0x1a
+    :st8 => 0x1b
+    :br => 0x20
+    :halt => 0x21
+    :cmp => 0x40 + relation
+    :cmp_unc => 0x50 + relation
+    :cmp_and => 0x60 + relation
+    :cmp_or => 0x70 + relation
+  }
+}
