@@ -2,6 +2,27 @@
 // is compiled, and it calls none of the code that it judges.
 
 import ./instruction { Instruction }
+import ./program { Group }
+
+// Whether the groups hold each word's instruction, once and in order, and end at the stop bits.
+pub spec fn spells(bytes: [u8], groups: [Group]) -> Bool {
+  bytes.size == 8 * instructions_in(groups).size
+    and begins_with(bytes, instructions_in(groups))
+    and every group in groups { ends_at_its_stop(group) }
+}
+
+pub spec fn instructions_in(groups: [Group]) -> [Instruction] {
+  groups.flat_map(group => group.slots.map(slot => slot.instruction))
+}
+
+pub spec fn begins_with(bytes: [u8], meanings: [Instruction]) -> Bool {
+  8 * meanings.size <= bytes.size
+    and every at, meaning in meanings { means(bytes.load_le64(8 * at), meaning) }
+}
+
+pub spec fn ends_at_its_stop(group: Group) -> Bool {
+  every at, slot in group.slots { slot.instruction.ends_group == (at == group.slots.size - 1) }
+}
 
 // Whether the word stands for this instruction.
 pub spec fn means(word: u64, meaning: Instruction) -> Bool {

@@ -11,6 +11,7 @@ part steps
 import ./assembler
 import ./instruction { register_count }
 import ./issue { State }
+import ./layout
 import ./predicates
 import ./predictor { Guess }
 import ./program { Group }
@@ -83,6 +84,10 @@ pub fn Core.new(bytes: [u8], take memory: List<u8> = [], penalty: u16 = default_
     fails BadProgram {
   claim terminates
   claim never panics
+  claim if succeeds { layout.spells(bytes, result.groups) }
+  claim if succeeds {
+    is_at_reset(result) and result.state.memory == old memory and result.penalty == penalty
+  }
 
   groups = program.read_groups(bytes)
   Core {

@@ -2,6 +2,7 @@
 
 import ./conflicts
 import ./instruction { Flaw, Instruction }
+import ./layout
 import ./rules
 
 pub const issue_width = 6
@@ -27,6 +28,8 @@ pub type Group { pub readonly slots: List<Slot> } where 1 <= slots.size <= issue
 fn Group.new(members: [Instruction]) -> Group {
   require 1 <= members.size <= issue_width
   proved require every member in members { member.flaw() is none }
+
+  claim result.slots.map(slot => slot.instruction) == members
 
   Group {
     slots: List.filled_by(members.size, at => {
@@ -55,11 +58,18 @@ pub BadProgram is Shown {
 
 // A branch's target is the number of a group, or the number of groups to go to the program's end.
 pub fn read_groups(bytes: [u8]) -> List<Group> fails BadProgram {
+  claim if succeeds { layout.spells(bytes, result) }
+
   word_count = bytes.size / word_size
   if bytes.size % word_size != 0 { fail :cut_short(word_count) }
 
   var groups = List<Group>(), members = List<Instruction>()
   for at in 0..word_count {
+    invariant layout.instructions_in(groups).size + members.size == at
+    invariant layout.begins_with(bytes, layout.instructions_in(groups) + members)
+    invariant every group in groups { layout.ends_at_its_stop(group) }
+    invariant every member in members { not member.ends_group }
+
     decoded = instruction.decode(bytes.load_le64(at * word_size)) catch flaw {
       fail :bad_instruction(at, flaw)
     }

@@ -3,6 +3,14 @@
 
 part of predicore
 
+spec fn is_at_reset(core: Core) -> Bool {
+  core.next_group == 0
+    and core.counts == Counts { cycles: 0, groups: 0, mispredictions: 0, useful: 0, wasted: 0 }
+    and core.state.predicates == 1
+    and (every value in core.state.registers { value == 0 })
+    and every at, guess in core.guesses { guess.next_group == at + 1 and not guess.is_confident }
+}
+
 // Whether `end` is what's left when just this many whole groups have run from `start`.
 spec fn reaches(start: Core, end: Core, group_count: Int) -> Bool {
   decreases max(group_count, 0)
