@@ -166,18 +166,40 @@ pub fn Core.register(self, register: Register) -> Int { @state.registers[registe
 pub fn Core.set_register(edit self, register: Register, value: Int) {
   require register != 0
 
+  claim @register(register) == value
+  claim @state.registers[..] == (old @state.registers)[..].with_item_at(register, value)
+  claim identical(self, Core {
+    ..old self,
+    state: State { ..old @state, registers: @state.registers },
+  })
+
   @state.registers[register] = value
 }
 
 // All the predicates. Bit n is predicate n.
-pub fn Core.predicate_word(self) -> u64 { @state.predicates }
+pub fn Core.predicate_word(self) -> u64 {
+  claim every predicate: Predicate { has_bit(result, predicate) == @predicate(predicate) }
+
+  @state.predicates
+}
 
 pub fn Core.predicate(self, predicate: Predicate) -> Bool {
+  claim result == rules.is_set(@state.predicates, predicate)
+
   predicates.is_true(@state.predicates, predicate)
 }
 
 pub fn Core.set_predicate(edit self, predicate: Predicate, value: Bool) {
   require predicate != 0
+
+  claim every other: Predicate {
+    @predicate(other) == if other == predicate { value } else { (old self).predicate(other) }
+  }
+
+  claim identical(self, Core {
+    ..old self,
+    state: State { ..old @state, predicates: @state.predicates },
+  })
 
   @state.predicates = predicates.with_value(@state.predicates, predicate, value)
 }
