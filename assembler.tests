@@ -8,6 +8,21 @@ test "each form of instruction has its word" {
   expect words("and r1 = r0, 0; or r1 = r0, 0; halt") == [0x4006, 0x4007, 0xa1]
 }
 
+test "every form of instruction keeps any guard" {
+  guard = each(0..64)
+  source = each(
+    "mov r1 = 1",
+    "div r1 = r2, r3",
+    "ld4 r1 = [r2]",
+    "st4 [r2] = r1",
+    "cmp.eq.or p1 = r1, 0",
+    "br top",
+    "halt",
+  )
+
+  expect words("top: (p{guard}) {source}") == [words("top: {source}")[0] + u64(guard * 256)]
+}
+
 test "the short forms mean the long ones" {
   expect words("mov r1 = -5") == words("(p0) add r1 = r0, -5")
   expect words("cmp.eq.or p1 = r1, 0") == words("cmp.eq.or p1, p0 = r1, 0")
@@ -50,6 +65,8 @@ test "a mistake is reported with its line" {
   expect complaint("(p1)") == "line 1: a guard needs an instruction after it"
   expect complaint("mov r0 = 1") == "line 1: r0 can't be written"
   expect complaint("ld8 r1 = r2") == "line 1: expected something like `[r2 + 8]`"
+  expect complaint("ld8 r1") == "line 1: expected something like `ld8 r1 = [r2 + 8]`"
+  expect complaint("mov r1, r2") == "line 1: expected something like `mov r1 = r2`"
   expect complaint("mov r1 = é") == "line 1: é isn't a signed 32-bit constant"
   expect complaint("halt\n".repeat(7))
     == "line 7: a group has at most 6 instructions, so end it with ;;"

@@ -33,6 +33,33 @@ test "a word that means nothing is refused" {
   expect decode(0x0010_4040) fails :repeated_predicate
 }
 
+// The bits above the opcode that may be set, one at a time, going by README.md's tables. It's none
+// for an unknown opcode. A register's number has five bits, so only a comparison can use bit 19.
+table usable_bits(opcode: Int) -> u64? {
+  0x01..=0x0b or 0x10..=0x13 or 0x18..=0x1b => 0xffff_ffff_fc07_ff80
+  0x20                                      => 0xffff_ffff_0000_3f80
+  0x21                                      => 0x0000_0000_0000_3f80
+  0x40..=0x49 or 0x50..=0x59 or 0x60..=0x69 or 0x70..=0x79 => 0xffff_ffff_ffff_ff80
+  else                                      => none
+}
+
+fn is_accepted(word: u64) -> Bool {
+  _ = decode(word) catch _ { return false }
+  true
+}
+
+test "every opcode accepts just the bits that it uses" {
+  opcode = each(0..128)
+  word = u64(opcode) | if opcode <= 0x13 { 0x4000 } else { 0 }  // Those can't write r0.
+  var accepted = u64(0)
+  for place in 7..64 {
+    bit = u64(1) << place
+    if is_accepted(word | bit) { accepted |= bit }
+  }
+
+  expect accepted == (usable_bits(opcode) else 0)
+}
+
 test "every instruction reads back as it was written" (drawn: Instruction, use_register: Bool) {
   for operation in Operation.all {
     var written = Instruction { operation, guard: drawn.guard, ends_group: drawn.ends_group }
