@@ -10,7 +10,7 @@
   instruction are counted apart, as idle.
 
 ## Rules that must always hold
-1. A load or store with a false guard never touches memory and never traps.
+1. A load or store with a false guard never touches memory, never traps, and never makes another trap.
 2. Accumulating comparisons in one group give the same predicates in any order.
 3. Two ordinary writes to one register in a group run only if at most one guard is true. Otherwise
    the group traps, and neither write wins.
@@ -28,6 +28,7 @@
 - Bytes whose last instruction has no stop bit are refused as cut short. Assembly needs no final `;;`.
 - An empty program is valid, and halts in no cycles.
 - A trap names the first slot at fault, and for a conflict or an overlap, the later of the two.
+- A slot that both conflicts and has a bad address or a zero divisor is reported as a conflict.
 - The smallest number divided by -1 wraps to itself, and doesn't trap.
 - A `.unc` that clears its pair under a false guard is counted as wasted.
 - `br` and `halt` are predicted even under p0, so the first run of one that skips a group pays the penalty.

@@ -1,5 +1,5 @@
 // The words that the claims are written in. None of this is compiled, and it calls none of the
-// code that it judges.
+// code that it judges. All that it shares with that code is the types, and each operation's kind.
 
 import ./instruction { Instruction, Predicate, register_count }
 import ./issue { Cause, Exit, State }
