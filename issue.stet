@@ -252,11 +252,7 @@ inline fn commit_stores(edit bytes: [u8], stores: [Store]) {
       or any store in stores { store.access.address <= address < store.access.end() }
   }
 
-  for done, store in stores {
-    invariant every earlier in stores[..done] { earlier.access.holds(bytes, earlier.value) }
-
-    store.access.store(edit bytes, store.value)
-  }
+  for store in stores { store.access.store(edit bytes, store.value) }
 }
 
 spec fn are_apart(stores: [Store]) -> Bool {

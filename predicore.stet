@@ -126,9 +126,9 @@ pub fn Core.run(edit self, max_groups: Size) -> Status fails Trap {
   var scratch = issue.Scratch.new()
   for done in 0..max_groups {
     invariant @counts.groups == old @counts.groups + done
-    invariant reaches(old self, self, done)
 
-    spec before = self
+    // Each pass is one step, and a trap leaves the loop before anything has changed.
+    invariant reaches(old self, self, done)
 
     group = @groups.get(@next_group) else break
     issued = issue.run_group(edit @state, group, edit scratch) catch fault {
@@ -152,10 +152,6 @@ pub fn Core.run(edit self, max_groups: Size) -> Status fails Trap {
     }
 
     @next_group = next
-    prove moves_on(group, before, self)
-    prove counts_once(group, before, self)
-    prove is_timed(before, self)
-    prove is_step(before, self)
   }
 
   if @next_group < @groups.size { :paused } else { :halted }

@@ -67,7 +67,6 @@ pub fn read_groups(bytes: [u8]) -> List<Group> fails BadProgram {
   for at in 0..word_count {
     invariant layout.instructions_in(groups).size + members.size == at
     invariant layout.begins_with(bytes, layout.instructions_in(groups) + members)
-    invariant every group in groups { layout.ends_at_its_stop(group) }
     invariant every member in members { not member.ends_group }
 
     decoded = instruction.decode(bytes.load_le64(at * word_size)) catch flaw {

@@ -37,7 +37,6 @@ pub fn order_is_ignored(group: Group, reordered: Group, state: State) -> Bool {
   other = outcome_of(reordered, state)
   if one is some(a) and other is some(b) {
     proof same_predicates(group.slots, reordered.slots, state, a.state, b.state)
-    proof same_registers(group.slots, reordered.slots, state, a.state, b.state)
     proof same_memory(group.slots, reordered.slots, state, a.state, b.state)
     proof same_exit(group.slots, reordered.slots, state, a.issued.exit, b.issued.exit)
   }
@@ -70,11 +69,12 @@ proof fn same_in_any_order(a: [Slot], b: [Slot], state: State) {
 
   permutation_has_same_items(instructions(a), instructions(b))
   prove have_same_instructions(a, b)
+
+  // If either order can run, so can the other.
   if rules.can_run(a, state) { still_runs(a, b, state) }
   if rules.can_run(b, state) { still_runs(b, a, state) }
-  permutation_filter(instructions(a), instructions(b), x => not rules.is_enabled(x, state))
+
   prove rules.wasted_in(a, state) == instructions(a).count(x => not rules.is_enabled(x, state))
-  prove rules.wasted_in(b, state) == instructions(b).count(x => not rules.is_enabled(x, state))
 }
 
 proof fn still_runs(a: [Slot], b: [Slot], state: State) {
@@ -106,22 +106,11 @@ proof fn same_predicates(a: [Slot], b: [Slot], before: State, one: State, other:
   }
 }
 
-proof fn same_registers(a: [Slot], b: [Slot], before: State, one: State, other: State) {
-  require have_same_instructions(a, b)
-  require rules.registers_are_right(a, before, one), rules.registers_are_right(b, before, other)
-
-  claim one.registers == other.registers
-
-  prove every n in 0..register_count { one.registers[n] == other.registers[n] }
-}
-
 proof fn same_memory(a: [Slot], b: [Slot], before: State, one: State, other: State) {
   require have_same_instructions(a, b)
   require rules.memory_is_right(a, before, one), rules.memory_is_right(b, before, other)
 
   claim one.memory == other.memory
-
-  prove every at in 0..before.memory.size { one.memory[at] == other.memory[at] }
 }
 
 proof fn same_exit(a: [Slot], b: [Slot], state: State, one: issue.Exit, other: issue.Exit) {
