@@ -72,6 +72,12 @@ test "a mistake is reported with its line" {
     == "line 7: a group has at most 6 instructions, so end it with ;;"
 }
 
+test "a carriage return ends a comment and an instruction" {
+  expect words("# Sets r1.\rmov r1 = 1") == words("mov r1 = 1")
+  expect words("mov r1 = 1\rmov r2 = 2") == words("mov r1 = 1; mov r2 = 2")
+  expect complaint("(p1)\rhalt") == "line 1: a guard needs an instruction after it"
+}
+
 const fragments: List<Text> = [
   "add r1 = r2,", "mov r3 =", "ld2 r1 = [r2", "st8 [", "cmp.ne.or p1", "br", "halt", "(p1)", "x",
   "x:", "r0", "r31", "p2", "7", "-", "+", ",", "=", "]", ";", ";;", "\n", "#", "é",
