@@ -78,6 +78,26 @@ test "a carriage return ends a comment and an instruction" {
   expect complaint("(p1)\rhalt") == "line 1: a guard needs an instruction after it"
 }
 
+table Ending | text: Str {
+  lf         | "\n"
+  cr_lf      | "\r\n"
+  cr         | "\r"
+}
+
+// None is empty, since the endings on both sides of an empty line could join as one CR LF.
+table Line | text: Str        | halts: Int {
+  blank    | " "              | 0
+  comment  | "# halt"         | 0
+  code     | ";; halt"        | 1
+  both     | ";; halt # halt" | 1
+}
+
+test "no line is lost or miscounted, however each one ends" (lines: List<(Line, Ending)>) {
+  source = lines.map(((line, ending)) => line.text + ending.text).join("")
+  expect words(source).size == lines.sum(((line, _)) => line.halts)
+  expect complaint(source + "jump") == "line {lines.size + 1}: there's no instruction called jump"
+}
+
 const fragments: List<Text> = [
   "add r1 = r2,", "mov r3 =", "ld2 r1 = [r2", "st8 [", "cmp.ne.or p1", "br", "halt", "(p1)", "x",
   "x:", "r0", "r31", "p2", "7", "-", "+", ",", "=", "]", ";", ";;", "\n", "#", "é",
