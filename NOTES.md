@@ -26,6 +26,7 @@
   never reached or its guard is never true.
 - Writing r0, or naming one predicate other than p0 for both of a comparison's results, is refused.
 - Bytes whose last instruction has no stop bit are refused as cut short. Assembly needs no final `;;`.
+- In assembly, a line ends with LF, CR LF or CR, and nothing else ends a comment.
 - An empty program is valid, and halts in no cycles.
 - A trap names the first slot at fault, and for a conflict or an overlap, the later of the two.
 - A slot that both conflicts and has a bad address or a zero divisor is reported as a conflict.

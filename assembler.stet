@@ -25,7 +25,7 @@ type Listing {
 
 pub fn assemble(source: Str) -> List<u8> fails BadAssembly {
   var listing = Listing {}
-  for index, text in source.lines() {
+  for index, text in with_line_feeds(source).lines() {
     line = index + 1
     listing.add_line(text, line) catch mistake { fail BadAssembly { line, reason: mistake.reason } }
   }
@@ -42,6 +42,9 @@ pub fn assemble(source: Str) -> List<u8> fails BadAssembly {
 
   bytes
 }
+
+// `lines` doesn't split at a lone CR, so a comment would run on past one.
+fn with_line_feeds(source: Str) -> Text { source.replace("\r\n", "\n").replace("\r", "\n") }
 
 fn Listing.add_line(edit self, text: Str, line: Size) fails Mistake {
   (code, _) = text.cut('#')
