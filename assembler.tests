@@ -103,7 +103,10 @@ const fragments: List<Text> = [
   "x:", "r0", "r31", "p2", "7", "-", "+", ",", "=", "]", ";", ";;", "\n", "#", "é",
 ]
 
-test "whatever assembles is a program that loads" (picks: List<u8>) {
+// Every tail of the text is assembled, so the time grows with the square of its size.
+type Picks = List<u8> where it.size <= 500
+
+test "whatever assembles is a program that loads" (picks: Picks) {
   source = picks.map(pick => fragments[Int(pick) % fragments.size]).join(" ")
   for start in 0..source.size {
     text = source.bytes[start..].utf8() else continue
