@@ -8,6 +8,11 @@ test "each form of instruction has its word" {
   expect words("and r1 = r0, 0; or r1 = r0, 0; halt") == [0x4006, 0x4007, 0xa1]
 }
 
+test "r0 as a right operand is a register, and not the constant 0" {
+  expect words("cmp.eq p1, p2 = r0, r0") == [0x8020_40c0]
+  expect words("cmp.eq p1, p2 = r0, 0") == [0x0020_40c0]
+}
+
 test "every form of instruction keeps any guard" {
   guard = each(0..64)
   source = each(
