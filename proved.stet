@@ -1,6 +1,6 @@
 // This file is only here for its proofs, and the package's users can't import it.
 
-import ./instruction { Instruction, Predicate, register_count }
+import ./instruction { Flaw, Instruction, Predicate, register_count }
 import ./issue { Issued, Scratch, State }
 import ./predicore { Core }
 import ./program { Group, Slot }
@@ -20,6 +20,13 @@ pub proof fn reads_back(written: Instruction) {
   require written.flaw() is none
 
   claim instruction.decode(written.encode()) == written
+}
+
+// An instruction keeps all that its word says, so there's no valid word that can't be written.
+pub fn writes_back(word: u64) -> u64 fails Flaw {
+  claim if succeeds { result == word }
+
+  instruction.decode(word).encode()
 }
 
 type Outcome { state: State, issued: Issued }

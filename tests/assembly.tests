@@ -1,0 +1,108 @@
+// Writes programs both as text and as bytes, going by README.md alone, and checks that the
+// assembler turns the one into the other.
+
+import predicore { Counts }
+import random { Rng }
+import ./helpers { finished }
+
+const arithmetic: List<Text> = [
+  "add", "sub", "mul", "div", "rem", "and", "or", "xor", "shl", "shr", "sar",
+]
+
+const relations: List<Text> = ["eq", "ne", "lt", "le", "gt", "ge", "ltu", "leu", "gtu", "geu"]
+const comparisons: List<Text> = ["", ".unc", ".and", ".or"]
+const instruction_ends: List<Text> = ["; ", "\n", "\r\n", "\r", "\t# halt ;; é\n"]
+
+// Some text, and the bits of a word that it stands for.
+type Piece { text: Text, bits: Int }
+
+fn any_register(edit rng: Rng, place: Int, lowest: Int = 0) -> Piece {
+  number = rng.between(lowest, 31)
+  Piece { text: "r{number}", bits: number << place }
+}
+
+fn any_right(edit rng: Rng) -> Piece {
+  if rng.chance(0.5) {
+    register = any_register(edit rng, 32)
+    return Piece { ..register, bits: register.bits | (1 << 31) }
+  }
+
+  number = Int(i32.wrap(rng.next())) >> rng.below(32)
+  sign = if number < 0 { "-" } else { "" }
+  digits = if rng.chance(0.5) { "{number.abs()}" } else { "0x{number.abs().hex(1)}" }
+  Piece { text: "{sign}{digits}", bits: number << 32 }
+}
+
+// Returns an instruction without its guard or its stop bit.
+fn any_instruction(edit rng: Rng, group_count: Int) -> Piece {
+  written = any_register(edit rng, 14, lowest: 1)
+  left = any_register(edit rng, 26)
+  right = any_right(edit rng)
+  operands = left.bits | right.bits
+  match rng.below(6) {
+    0 => {
+      at = rng.below(arithmetic.size)
+      text = "{arithmetic[at]} {written.text} = {left.text}, {right.text}"
+      Piece { text, bits: (0x01 + at) | written.bits | operands }
+    }
+    1 => {
+      at = rng.below(4)
+      text = "ld{1 << at} {written.text} = [{left.text} + {right.text}]"
+      Piece { text, bits: (0x10 + at) | written.bits | operands }
+    }
+    2 => {
+      at = rng.below(4)
+      stored = any_register(edit rng, 14)
+      text = "st{1 << at} [{left.text} + {right.text}] = {stored.text}"
+      Piece { text, bits: (0x18 + at) | stored.bits | operands }
+    }
+    3 => {
+      comparison = any_comparison(edit rng)
+      text = "{comparison.text} = {left.text}, {right.text}"
+      Piece { text, bits: comparison.bits | operands }
+    }
+    4 => {
+      target = rng.below(group_count + 1)
+      Piece { text: "br group_{target}", bits: 0x20 | (target << 32) }
+    }
+    else => Piece { text: "halt", bits: 0x21 }
+  }
+}
+
+// Returns what comes before a comparison's `=`.
+fn any_comparison(edit rng: Rng) -> Piece {
+  kind = rng.below(comparisons.size)
+  relation = rng.below(relations.size)
+  first = rng.below(64)
+  second = (first + rng.between(1, 63)) % 64
+  Piece {
+    text: "cmp.{relations[relation]}{comparisons[kind]} p{first}, p{second}",
+    bits: (0x40 + 0x10 * kind + relation) | (first << 14) | (second << 20),
+  }
+}
+
+test "any program assembles to the words that README.md gives for it" (seed: u64) {
+  var rng = random.new(seed), source = "", bytes = List<u8>()
+  group_count = rng.below(40)
+  for group in 0..group_count {
+    source.add("group_{group}: ")
+    for remaining in reverse 0..rng.between(1, 6) {
+      guard = rng.below(64)
+      piece = any_instruction(edit rng, group_count)
+      stop = if remaining == 0 { 0x80 } else { 0 }
+      source.add("(p{guard}) {piece.text}{instruction_ends[rng.below(instruction_ends.size)]}")
+      bytes.put_le64(u64.wrap(piece.bits | (guard << 8) | stop))
+    }
+
+    source.add(";;")
+  }
+
+  expect predicore.assemble("{source}group_{group_count}:") == bytes
+}
+
+test "branches reach across more groups than 16 bits can count" {
+  skipped = "halt ;;".repeat(70_000)
+  core = finished("br far ;; near: mov r2 = r1; halt ;; {skipped} far: mov r1 = 7; br near")
+  expect core.register(2) == 7 and core.next_group == 70_003
+  expect core.counts == Counts { cycles: 27, groups: 3, mispredictions: 3, useful: 5 }
+}
