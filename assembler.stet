@@ -199,7 +199,9 @@ fn with_address(base: Instruction, tokens: [Str]) -> Instruction fails Mistake {
 
 fn with_right(base: Instruction, tokens: [Str]) -> Instruction fails Mistake {
   match tokens {
-    [name] if name.starts_with("r") => Instruction { ..base, right: register_named(name) }
+    [name] if name.starts_with("r") => {
+      Instruction { ..base, right_is_register: true, right: register_named(name) }
+    }
     [digits] => Instruction { ..base, constant: constant_from("", digits) }
     ["-", digits] => Instruction { ..base, constant: constant_from("-", digits) }
     else => fail Mistake { reason: "expected one register or one constant" }

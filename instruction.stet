@@ -52,8 +52,8 @@ pub table Operation | opcode: u8 | kind: Kind {
 // The order gives each relation its number in the opcode. The last four are unsigned.
 pub type Relation = eq | ne | lt | le | gt | ge | ltu | leu | gtu | geu
 
-// The right operand is `right` plus `constant`. At most one of them is in use, and r0 is always
-// zero, so the core needn't ask which.
+// The right operand is `right` plus `constant`. Only one of them is in use, and r0 is always zero,
+// so the core needn't ask `right_is_register` which.
 pub data Instruction {
   operation: Operation,
   guard: Predicate = 0,
@@ -62,6 +62,7 @@ pub data Instruction {
   second: Predicate = 0,
   relation: Relation = :eq,
   left: Register = 0,
+  right_is_register: Bool = false,
   right: Register = 0,
   constant: i32 = 0,
   ends_group: Bool = false,
@@ -89,8 +90,9 @@ pub fn Instruction.flaw(self) -> Flaw? {
     return :unused_field
   }
 
-  if not has_operands and (@left != 0 or @right != 0) { return :unused_field }
-  if (kind is :halt or @right != 0) and @constant != 0 { return :unused_field }
+  if not has_operands and (@left != 0 or @right_is_register) { return :unused_field }
+  if not @right_is_register and @right != 0 { return :unused_field }
+  if (kind is :halt or @right_is_register) and @constant != 0 { return :unused_field }
   if kind is :compute | :load and @register == 0 { return :writes_r0 }
   if @first == @second and @first != 0 { return :repeated_predicate }
   none
@@ -101,14 +103,14 @@ pub fn Instruction.encode(self) -> u64 {
 
   claim layout.means(result, self)
 
-  operand = if @right != 0 { u32(@right) } else { u32.wrap(@constant) }
+  operand = if @right_is_register { u32(@right) } else { u32.wrap(@constant) }
   (u64(@operation.opcode) + u64(Int(@relation)))
     | (u64(Int(@ends_group)) << 7)
     | (u64(@guard) << 8)
     | (u64(@register | @first) << 14)
     | (u64(@second) << 20)
     | (u64(@left) << 26)
-    | (u64(Int(@right != 0)) << 31)
+    | (u64(Int(@right_is_register)) << 31)
     | (u64(operand) << 32)
 }
 
@@ -128,6 +130,7 @@ pub fn decode(word: u64) -> Instruction fails Flaw {
     guard: u8((word >> 8) & 63),
     second: u8((word >> 20) & 63),
     left: u8((word >> 26) & 31),
+    right_is_register: ((word >> 31) & 1) == 1,
   }
 
   if operation.kind is :compare {
@@ -136,7 +139,7 @@ pub fn decode(word: u64) -> Instruction fails Flaw {
     instruction.register = register_numbered((word >> 14) & 63)
   }
 
-  if ((word >> 31) & 1) == 0 {
+  if not instruction.right_is_register {
     instruction.constant = i32.wrap(word >> 32)
   } else {
     if operation.kind is :branch | :halt { fail Flaw.unused_field }

@@ -17,6 +17,7 @@ test "each field is where the format says" {
     first: 1,
     second: 2,
     left: 31,
+    right_is_register: true,
     right: 4,
   }
 }
@@ -74,6 +75,7 @@ test "every instruction reads back as it was written" (drawn: Instruction, use_r
       written.constant = drawn.constant
     } else if operation.kind is not :halt {
       written.left = drawn.left
+      written.right_is_register = use_register
       if use_register { written.right = drawn.right } else { written.constant = drawn.constant }
     }
 

@@ -225,7 +225,19 @@ pub inline fn run_group(edit state: State, group: Group, edit scratch: Scratch) 
   commit_writes(edit state.registers, writes[..write_count])
   commit_stores(edit state.memory, stores[..store_count])
   state.predicates = changes.applied_to(state.predicates)
+  proof pairs_survive(group.slots, before, state)
   Issued { wasted, exit }
+}
+
+// Any slot that could spoil a pair would conflict with the comparison that writes it.
+proof fn pairs_survive(slots: [Slot], before: State, after: State) {
+  require every slot in slots { slot.instruction.flaw() is none }
+  require rules.is_free_of_conflicts(slots, before.predicates)
+  require rules.predicates_are_right(slots, before, after)
+
+  claim every slot in slots {
+    rules.pair_is_right(slot.instruction, before, after.predicates)
+  }
 }
 
 inline fn commit_writes(edit registers: [Int; register_count], writes: [RegisterWrite]) {

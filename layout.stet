@@ -36,6 +36,7 @@ pub spec fn means(word: u64, meaning: Instruction) -> Bool {
     and ((word >> 14) & 63) == (if is_comparison { meaning.first } else { meaning.register })
     and ((word >> 20) & 63) == meaning.second
     and ((word >> 26) & 31) == meaning.left
+    and has_bit(word, 31) == meaning.right_is_register
     and if has_bit(word, 31) {
       meaning.right == operand and meaning.constant == 0
     } else {
