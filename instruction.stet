@@ -115,6 +115,8 @@ pub fn Instruction.encode(self) -> u64 {
 }
 
 pub fn decode(word: u64) -> Instruction fails Flaw {
+  claim succeeds == layout.is_instruction(word)
+  claim if fails Flaw(reason) { layout.has_flaw(word, reason) }
   claim if succeeds { result.flaw() is none }
   claim if succeeds { layout.means(word, result) }
 

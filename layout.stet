@@ -1,7 +1,7 @@
 // README.md's tables of opcodes and bits, for the claims on loading. Like rules.stet, none of this
 // is compiled, and it calls none of the code that it judges.
 
-import ./instruction { Instruction }
+import ./instruction { Flaw, Instruction }
 import ./program { Group }
 
 // Whether the groups hold each word's instruction, once and in order, and end at the stop bits.
@@ -22,6 +22,40 @@ pub spec fn begins_with(bytes: [u8], meanings: [Instruction]) -> Bool {
 
 pub spec fn ends_at_its_stop(group: Group) -> Bool {
   every at, slot in group.slots { slot.instruction.ends_group == (at == group.slots.size - 1) }
+}
+
+pub spec fn is_instruction(word: u64) -> Bool {
+  opaque
+
+  not (has_flaw(word, :unknown_opcode)
+    or has_flaw(word, :unknown_register)
+    or has_flaw(word, :unused_field)
+    or has_flaw(word, :writes_r0)
+    or has_flaw(word, :repeated_predicate))
+}
+
+// A word may have several.
+pub spec fn has_flaw(word: u64, flaw: Flaw) -> Bool {
+  opaque
+
+  opcode = word & 127
+  written = (word >> 14) & 63
+  second = (word >> 20) & 63
+  match flaw {
+    :unknown_opcode => if opcode >= 0x40 {
+      (opcode & 15) > 9
+    } else {
+      opcode is not 0x01..=0x0b | 0x10..=0x13 | 0x18..=0x1b | 0x20 | 0x21
+    }
+    :unknown_register => opcode < 0x40 and written > 31 or has_bit(word, 31) and (word >> 32) > 31
+    :unused_field => match opcode {
+      0x20 => (word & 0xffff_c000) != 0
+      0x21 => (word >> 14) != 0
+      else => opcode < 0x40 and second != 0
+    }
+    :writes_r0 => opcode <= 0x13 and written == 0
+    :repeated_predicate => opcode >= 0x40 and written == second and written != 0
+  }
 }
 
 // Whether the word stands for this instruction.
