@@ -2,7 +2,50 @@
 // is compiled, and it calls none of the code that it judges.
 
 import ./instruction { Flaw, Instruction }
-import ./program { Group }
+import ./program { BadProgram, Group }
+
+// Whether the bytes are whole, valid words, in groups that end, with no branch outside them.
+pub spec fn is_program(bytes: [u8]) -> Bool {
+  word_count = bytes.size / 8
+  not is_cut_short(bytes)
+    and (every at in 0..word_count { is_instruction(word_at(bytes, at)) })
+    and (every at in 0..word_count { not is_past_a_full_group(bytes, at) })
+    and every at in 0..word_count { not branches_outside(bytes, at) }
+}
+
+// Whether what the refusal says is true of the instruction that it names.
+pub spec fn deserves(bytes: [u8], refusal: BadProgram) -> Bool {
+  word_count = bytes.size / 8
+  match refusal {
+    :cut_short(at) => at == word_count and is_cut_short(bytes)
+    :bad_instruction(at, flaw) => at < word_count and has_flaw(word_at(bytes, at), flaw)
+    :group_too_wide(at) => at < word_count and is_past_a_full_group(bytes, at)
+    :bad_target(at) => at < word_count and branches_outside(bytes, at)
+  }
+}
+
+spec fn is_cut_short(bytes: [u8]) -> Bool {
+  bytes.size % 8 != 0 or bytes.size > 0 and not is_stop(bytes, bytes.size / 8 - 1)
+}
+
+pub spec fn is_past_a_full_group(bytes: [u8], at: Int) -> Bool {
+  at >= 6 and every earlier in at - 6..at { not is_stop(bytes, earlier) }
+}
+
+pub spec fn branches_outside(bytes: [u8], at: Int) -> Bool {
+  word = word_at(bytes, at)
+  (word & 127) == 0x20 and (word >> 32) > stops_before(bytes, bytes.size / 8)
+}
+
+pub spec fn stops_before(bytes: [u8], end: Int) -> Int {
+  range_list(0, end).count(at => is_stop(bytes, at))
+}
+
+pub spec fn is_stop(bytes: [u8], at: Int) -> Bool { has_bit(word_at(bytes, at), 7) }
+
+pub spec fn word_at(bytes: [u8], at: Int) -> u64 {
+  if 0 <= at < bytes.size / 8 { bytes.load_le64(8 * at) } else { 0 }
+}
 
 // Whether the groups hold each word's instruction, once and in order, and end at the stop bits.
 pub spec fn spells(bytes: [u8], groups: [Group]) -> Bool {
@@ -17,7 +60,7 @@ pub spec fn instructions_in(groups: [Group]) -> [Instruction] {
 
 pub spec fn begins_with(bytes: [u8], meanings: [Instruction]) -> Bool {
   8 * meanings.size <= bytes.size
-    and every at, meaning in meanings { means(bytes.load_le64(8 * at), meaning) }
+    and every at, meaning in meanings { means(word_at(bytes, at), meaning) }
 }
 
 pub spec fn ends_at_its_stop(group: Group) -> Bool {

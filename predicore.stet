@@ -84,6 +84,8 @@ pub fn Core.new(bytes: [u8], take memory: List<u8> = [], penalty: u16 = default_
     fails BadProgram {
   claim terminates
   claim never panics
+  claim succeeds == layout.is_program(bytes)
+  claim if fails BadProgram(refusal) { layout.deserves(bytes, refusal) }
   claim if succeeds { layout.spells(bytes, result.groups) }
   claim if succeeds {
     is_at_reset(result) and result.state.memory == old memory and result.penalty == penalty

@@ -58,6 +58,8 @@ pub BadProgram is Shown {
 
 // A branch's target is the number of a group, or the number of groups to go to the program's end.
 pub fn read_groups(bytes: [u8]) -> List<Group> fails BadProgram {
+  claim succeeds == layout.is_program(bytes)
+  claim if fails BadProgram(refusal) { layout.deserves(bytes, refusal) }
   claim if succeeds { layout.spells(bytes, result) }
 
   word_count = bytes.size / word_size
@@ -68,6 +70,11 @@ pub fn read_groups(bytes: [u8]) -> List<Group> fails BadProgram {
     invariant layout.instructions_in(groups).size + members.size == at
     invariant layout.begins_with(bytes, layout.instructions_in(groups) + members)
     invariant every member in members { not member.ends_group }
+    invariant groups.size == layout.stops_before(bytes, at)
+    invariant members.size == at or layout.is_stop(bytes, at - members.size - 1)
+    invariant every open in at - members.size..at { not layout.is_stop(bytes, open) }
+    invariant every seen in 0..at { layout.is_instruction(layout.word_at(bytes, seen)) }
+    invariant every seen in 0..at { not layout.is_past_a_full_group(bytes, seen) }
 
     decoded = instruction.decode(bytes.load_le64(at * word_size)) catch flaw {
       fail :bad_instruction(at, flaw)
@@ -82,14 +89,33 @@ pub fn read_groups(bytes: [u8]) -> List<Group> fails BadProgram {
   }
 
   if not members.is_empty() { fail :cut_short(word_count) }
+  proof targets_agree(bytes, layout.instructions_in(groups), groups.size)
   check_targets(groups)
   groups
 }
 
 fn check_targets(groups: [Group]) fails BadProgram {
+  spec all = layout.instructions_in(groups)
+
+  claim if succeeds {
+    every member in all { not goes_past(member, groups.size) }
+  }
+
+  claim if fails BadProgram(refusal) {
+    refusal is :bad_target(bad) and bad < all.size and goes_past(all[bad], groups.size)
+  }
+
   var at: Size = 0
-  for group in groups {
-    for slot in group.slots {
+  for number, group in groups {
+    invariant at == layout.instructions_in(groups[..number]).size and at <= all.size
+    invariant every seen in 0..at { not goes_past(all[seen], groups.size) }
+
+    spec start = at
+    proof group_is_in_place(groups, number)
+    for index, slot in group.slots {
+      invariant at == start + index
+      invariant every seen in 0..at { not goes_past(all[seen], groups.size) }
+
       if slot.instruction.operation is :br and slot.instruction.target() > groups.size {
         fail :bad_target(at)
       }
@@ -97,4 +123,45 @@ fn check_targets(groups: [Group]) fails BadProgram {
       at += 1
     }
   }
+}
+
+spec fn goes_past(member: Instruction, end: Int) -> Bool {
+  member.operation is :br and u32.wrap(member.constant) > end
+}
+
+proof fn targets_agree(bytes: [u8], all: [Instruction], group_count: Int) {
+  require layout.begins_with(bytes, all), every member in all { member.flaw() is none }
+  require group_count == layout.stops_before(bytes, bytes.size / 8)
+
+  claim every at in 0..all.size {
+    layout.branches_outside(bytes, at) == goes_past(all[at], group_count)
+  } by {
+    target_is_in_word(layout.word_at(bytes, at), all[at])
+  }
+}
+
+proof fn target_is_in_word(word: u64, member: Instruction) {
+  require layout.means(word, member)
+
+  claim ((word & 127) == 0x20) == (member.operation is :br)
+  claim if member.operation is :br and member.flaw() is none {
+    (word >> 32) == u32.wrap(member.constant)
+  }
+}
+
+// Among all the instructions, a group's come straight after those of the groups above it.
+proof fn group_is_in_place(groups: [Group], number: Size) {
+  require number < groups.size
+
+  spec all = layout.instructions_in(groups)
+  spec start = layout.instructions_in(groups[..number]).size
+  spec end = layout.instructions_in(groups[..number + 1]).size
+
+  claim start + groups[number].slots.size == end and end <= all.size
+  claim every index, slot in groups[number].slots { all[start + index] == slot.instruction }
+
+  prove all
+    == layout.instructions_in(groups[..number + 1]) + layout.instructions_in(groups[number + 1..])
+  prove layout.instructions_in(groups[..number + 1])
+    == layout.instructions_in(groups[..number]) + groups[number].slots.map(slot => slot.instruction)
 }
