@@ -65,6 +65,7 @@ pub type Core {
 }
   claim rules.is_set(@state.predicates, 0) and @state.registers[0] == 0
   claim @guesses.size == @groups.size
+  claim @next_group <= @groups.size and program.targets_are_inside(@groups)
   claim @counts.cycles == @counts.groups + @penalty * @counts.mispredictions
   claim 0 <= @counts.mispredictions <= @counts.groups
   claim @counts.useful >= 0 and @counts.wasted >= 0
@@ -109,7 +110,7 @@ pub fn Core.run(edit self, max_groups: Size) -> Status fails Trap {
   claim never panics except [count_is_too_large]
   claim never allocates
   claim @counts.groups <= old @counts.groups + max_groups
-  claim if succeeds { (result is :halted) == (@next_group >= @groups.size) }
+  claim if succeeds { (result is :halted) == (@next_group == @groups.size) }
   claim if succeeds and result is :paused { @counts.groups == old @counts.groups + max_groups }
 
   // However a run ends, all of the core is as some whole groups have left it. So each of their
@@ -132,7 +133,8 @@ pub fn Core.run(edit self, max_groups: Size) -> Status fails Trap {
     // Each pass is one step, and a trap leaves the loop before anything has changed.
     invariant reaches(old self, self, done)
 
-    group = @groups.get(@next_group) else break
+    if @next_group == @groups.size { break }
+    group = @groups[@next_group]
     issued = issue.run_group(edit @state, group, edit scratch) catch fault {
       fail Trap { group: @next_group, slot: fault.slot, cause: fault.cause }
     }

@@ -61,6 +61,7 @@ pub fn read_groups(bytes: [u8]) -> List<Group> fails BadProgram {
   claim succeeds == layout.is_program(bytes)
   claim if fails BadProgram(refusal) { layout.deserves(bytes, refusal) }
   claim if succeeds { layout.spells(bytes, result) }
+  claim if succeeds { targets_are_inside(result) }
 
   word_count = bytes.size / word_size
   if bytes.size % word_size != 0 { fail :cut_short(word_count) }
@@ -101,6 +102,7 @@ fn check_targets(groups: [Group]) fails BadProgram {
     every member in all { not goes_past(member, groups.size) }
   }
 
+  claim if succeeds { targets_are_inside(groups) }
   claim if fails BadProgram(refusal) {
     refusal is :bad_target(bad) and bad < all.size and goes_past(all[bad], groups.size)
   }
@@ -122,6 +124,12 @@ fn check_targets(groups: [Group]) fails BadProgram {
 
       at += 1
     }
+  }
+}
+
+pub spec fn targets_are_inside(groups: [Group]) -> Bool {
+  every group in groups {
+    every slot in group.slots { not goes_past(slot.instruction, groups.size) }
   }
 }
 
