@@ -29,7 +29,8 @@
 - In assembly, a line ends with LF, CR LF or CR, and nothing else ends a comment.
 - An empty program is valid, and halts in no cycles.
 - A trap names the first slot at fault, and for a conflict or an overlap, the later of the two.
-- A slot that both conflicts and has a bad address or a zero divisor is reported as a conflict.
+- A slot that both conflicts and has a bad address or a zero divisor is reported as a conflict. A store
+  that both overlaps another and leaves the memory is reported as a bad address.
 - The smallest number divided by -1 wraps to itself, and doesn't trap.
 - A `.unc` that clears its pair under a false guard is counted as wasted.
 - `br` and `halt` are predicted even under p0, so the first run of one that skips a group pays the penalty.

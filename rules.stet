@@ -297,14 +297,18 @@ pub spec fn deserves(slot: Instruction, state: State, cause: Cause) -> Bool {
   }
 }
 
-// Whether the slots before this one could run, and this one then traps with that cause.
+// Whether the slots before this one could run, and this one then traps with that cause. If it has
+// two, a conflict comes first, and an overlap last.
 pub spec fn is_first_fault(slots: [Slot], state: State, at: Size, cause: Cause) -> Bool {
   slot = slots.get(at)?.instruction else return false
+  is_in_conflict = any earlier in 0..at {
+    conflict(slots[earlier].instruction, slot, state.predicates)
+  }
+
   can_run(slots[..at], state) and deserves(slot, state, cause) and match cause {
-    :conflict => any earlier in 0..at {
-      conflict(slots[earlier].instruction, slot, state.predicates)
-    }
-    :overlapping_stores => any earlier in 0..at { overlap(slots[earlier].instruction, slot, state) }
-    :divide_by_zero | :bad_address(_) => is_enabled(slot, state)
+    :conflict => is_in_conflict
+    :overlapping_stores => is_inside_memory(slot, state)
+      and any earlier in 0..at { overlap(slots[earlier].instruction, slot, state) }
+    :divide_by_zero | :bad_address(_) => is_enabled(slot, state) and not is_in_conflict
   }
 }
