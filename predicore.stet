@@ -48,6 +48,8 @@ pub data Counts {
 
 // The slots that held no instruction at all, in a short group or after a misprediction.
 pub fn Counts.idle(self) -> Int {
+  claim result + @useful + @wasted == 6 * @cycles
+
   Int.of(i128(@cycles) * issue_width - @useful - @wasted) else count_is_too_large()
 }
 
@@ -161,7 +163,11 @@ pub fn Core.run(edit self, max_groups: Size) -> Status fails Trap {
   if @next_group < @groups.size { :paused } else { :halted }
 }
 
-pub fn Core.register(self, register: Register) -> Int { @state.registers[register] }
+pub fn Core.register(self, register: Register) -> Int {
+  claim result == @state.registers[register]
+
+  @state.registers[register]
+}
 
 pub fn Core.set_register(edit self, register: Register, value: Int) {
   require register != 0
@@ -206,3 +212,6 @@ pub fn Core.set_predicate(edit self, predicate: Predicate, value: Bool) {
 
 // The memory itself and not a copy, so a caller with a `var` core can change its bytes.
 pub fn Core.memory(self) -> edit [u8] { @state.memory[..] }
+
+// A function that returns a place can't have claims of its own.
+proof fn shows_all_its_memory(core: Core) { claim core.memory() == core.state.memory }

@@ -15,6 +15,15 @@ pub fn counts_have_room(edit core: Core, max_groups: Size) {
   _ = core.run(max_groups) catch _ { return }
 }
 
+// An edit through `memory()` stays in the core, and changes no other byte.
+pub fn edit_is_kept(edit core: Core, address: Size, byte: u8) {
+  proved require address < core.memory().size
+
+  claim core.memory() == (old core).memory().with_item_at(address, byte)
+
+  core.memory()[address] = byte
+}
+
 // No instruction without a flaw is refused.
 pub proof fn reads_back(written: Instruction) {
   require written.flaw() is none
