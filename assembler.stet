@@ -90,7 +90,7 @@ fn Listing.add_statement(edit self, tokens: [Str], line: Size) fails Mistake {
 
 fn Listing.end_group(edit self) {
   if @open_slots == 0 { return }
-  if edit @statements.last() is some(last) { last.instruction.ends_group = true }
+  @statements[@statements.size - 1].instruction.ends_group = true
   @open_slots = 0
   @finished_groups += 1
 }
