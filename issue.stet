@@ -128,9 +128,7 @@ pub inline fn run_group(edit state: State, group: Group, edit scratch: Scratch) 
   var write_count = 0, store_count = 0, wasted = 0
   var changes = Changes {}, exit = Exit.fall_through
   for index, entry in group.slots {
-    invariant 0 <= write_count <= index and 0 <= store_count <= index
     invariant every slot in group.slots[..index] { not rules.traps_alone(slot.instruction, before) }
-    invariant rules.leaves_by(group.slots[..index], before, exit)
     invariant rules.is_free_of_conflicts(group.slots[..index], before.predicates)
     invariant every predicate: Predicate {
       rules.is_set(changes.set, predicate) == any slot in group.slots[..index] {
@@ -154,12 +152,14 @@ pub inline fn run_group(edit state: State, group: Group, edit scratch: Scratch) 
       }
     }
 
-    invariant every store in stores[..store_count] { store.access.end() <= state.memory.size }
     invariant every store in stores[..store_count] {
       any slot in group.slots[..index] { is_store_of(store, slot.instruction, before) }
     }
 
-    invariant are_apart(stores[..store_count])
+    // The waiting stores are inside the memory and apart, so each can land whole.
+    invariant (every store in stores[..store_count] { store.access.end() <= state.memory.size })
+      and are_apart(stores[..store_count])
+
     invariant rules.is_free_of_overlaps(group.slots[..index], before)
     invariant every slot in group.slots[..index] {
       if rules.is_enabled(slot.instruction, before) and slot.instruction.operation.kind is :store {
@@ -217,7 +217,7 @@ pub inline fn run_group(edit state: State, group: Group, edit scratch: Scratch) 
       }
     }
 
-    prove rules.result_of(slot, before) == value by { cases slot.operation }
+    prove rules.result_of(slot, before) == value
     writes[write_count] = RegisterWrite { register: slot.register, value }
     write_count += 1
   }

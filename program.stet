@@ -112,12 +112,8 @@ fn check_targets(groups: [Group]) fails BadProgram {
     invariant at == layout.instructions_in(groups[..number]).size and at <= all.size
     invariant every seen in 0..at { not goes_past(all[seen], groups.size) }
 
-    spec start = at
     proof group_is_in_place(groups, number)
-    for index, slot in group.slots {
-      invariant at == start + index
-      invariant every seen in 0..at { not goes_past(all[seen], groups.size) }
-
+    for slot in group.slots {
       if slot.instruction.operation is :br and slot.instruction.target() > groups.size {
         fail :bad_target(at)
       }
@@ -143,17 +139,6 @@ proof fn targets_agree(bytes: [u8], all: [Instruction], group_count: Int) {
 
   claim every at in 0..all.size {
     layout.branches_outside(bytes, at) == goes_past(all[at], group_count)
-  } by {
-    target_is_in_word(layout.word_at(bytes, at), all[at])
-  }
-}
-
-proof fn target_is_in_word(word: u64, member: Instruction) {
-  require layout.means(word, member)
-
-  claim ((word & 127) == 0x20) == (member.operation is :br)
-  claim if member.operation is :br and member.flaw() is none {
-    (word >> 32) == u32.wrap(member.constant)
   }
 }
 
@@ -167,9 +152,4 @@ proof fn group_is_in_place(groups: [Group], number: Size) {
 
   claim start + groups[number].slots.size == end and end <= all.size
   claim every index, slot in groups[number].slots { all[start + index] == slot.instruction }
-
-  prove all
-    == layout.instructions_in(groups[..number + 1]) + layout.instructions_in(groups[number + 1..])
-  prove layout.instructions_in(groups[..number + 1])
-    == layout.instructions_in(groups[..number]) + groups[number].slots.map(slot => slot.instruction)
 }

@@ -83,7 +83,6 @@ proof fn same_in_any_order(a: [Slot], b: [Slot], state: State) {
   claim rules.can_run(a, state) == rules.can_run(b, state)
   claim rules.wasted_in(a, state) == rules.wasted_in(b, state)
 
-  permutation_has_same_items(instructions(a), instructions(b))
   prove have_same_instructions(a, b)
 
   // If either order can run, so can the other.
