@@ -214,4 +214,4 @@ pub fn Core.set_predicate(edit self, predicate: Predicate, value: Bool) {
 pub fn Core.memory(self) -> edit [u8] { @state.memory[..] }
 
 // A function that returns a place can't have claims of its own.
-proof fn shows_all_its_memory(core: Core) { claim core.memory() == core.state.memory }
+pub proof fn shows_all_its_memory(core: Core) { claim core.memory() == core.state.memory }
