@@ -8,6 +8,9 @@
   their order, so here it's a conflict if both guards are true, whatever the tests find.
 - **What is a "wasted" slot?** Here it's an instruction whose guard was false. Slots that held no
   instruction are counted apart, as idle.
+- **What may a label be called?** Here any word or single symbol. So `halt:`, mistyped for `halt;` at
+  the start of a group, is a label and no halt is assembled, and `br 0` goes to a label called `0`
+  and not to group 0. The alternative is to refuse mnemonics, numbers and symbols as labels.
 
 ## Rules that must always hold
 1. A load or store with a false guard never touches memory, never traps, and never makes another trap.
@@ -24,6 +27,8 @@
 ## Other rules that a user would notice
 - The whole program is checked before any of it runs, so a bad instruction is refused even if it's
   never reached or its guard is never true.
+- If a program has several faults, a partial word is reported first and a bad branch target last. The
+  others go in the program's order.
 - Writing r0, or naming one predicate other than p0 for both of a comparison's results, is refused.
 - Bytes whose last instruction has no stop bit are refused as cut short. Assembly needs no final `;;`.
 - In assembly, a line ends with LF, CR LF or CR, and nothing else ends a comment.

@@ -32,6 +32,13 @@ test "a bad instruction is refused even if its guard would never be true" {
   expect group_sizes([add | stop, 0x3f00 | stop]) fails :bad_instruction(1, :unknown_opcode)
 }
 
+test "of several faults, a partial word is named first, and a bad target last" {
+  expect read_groups(bytes_of([0, 0])[..9]) fails :cut_short(1)
+  expect group_sizes([branch_to(9), 0, 0]) fails :bad_instruction(1, :unknown_opcode)
+  expect group_sizes([branch_to(9), add]) fails :cut_short(2)
+  expect group_sizes([branch_to(9), branch_to(9)]) fails :bad_target(0)
+}
+
 test "a branch goes to a group or to the end" {
   expect group_sizes([add, branch_to(each(0, 1, 2)), add | stop]) == [2, 1]
   expect group_sizes([add, branch_to(each(-1, 3)), add | stop]) fails :bad_target(1)
