@@ -1,13 +1,6 @@
 # Notes
 
 ## Open questions about the spec
-- **Is a clearing comparison (`.unc`) an "ordinary write"?** It writes its pair even when its guard is
-  false, so here it conflicts with any other active write to those predicates whatever its own guard
-  is. The other reading would let an untaken outer condition leave an inner predicate true.
-- **May an AND and an OR accumulate into one predicate in one group?** The answer would depend on
-  their order, so here it's a conflict if both guards are true, whatever the tests find.
-- **What is a "wasted" slot?** Here it's an instruction whose guard was false. Slots that held no
-  instruction are counted apart, as idle.
 - **What may a label be called?** Here any word or single symbol. So `halt:`, mistyped for `halt;` at
   the start of a group, is a label and no halt is assembled, and `br 0` goes to a label called `0`
   and not to group 0. The alternative is to refuse mnemonics, numbers and symbols as labels.
@@ -37,5 +30,9 @@
 - A slot that both conflicts and has a bad address or a zero divisor is reported as a conflict. A store
   that both overlaps another and leaves the memory is reported as a bad address.
 - The smallest number divided by -1 wraps to itself, and doesn't trap.
-- A `.unc` that clears its pair under a false guard is counted as wasted.
+- A `.unc` is a write under either guard, so it conflicts with any other active write to its predicates.
+- An AND and an OR that could pull one predicate opposite ways conflict if both guards are true,
+  whatever their tests find.
+- A wasted slot is an instruction with a false guard, even a `.unc` that clears its pair. Empty slots
+  are idle.
 - `br` and `halt` are predicted even under p0, so the first run of one that skips a group pays the penalty.
