@@ -3,7 +3,7 @@
 
 import predicore { Counts }
 import random { Rng }
-import ./helpers { finished }
+import ./helpers { finished, refused_line }
 
 const arithmetic: List<Text> = [
   "add", "sub", "mul", "div", "rem", "and", "or", "xor", "shl", "shr", "sar",
@@ -105,4 +105,24 @@ test "branches reach across more groups than 16 bits can count" {
   core = finished("br far ;; near: mov r2 = r1; halt ;; {skipped} far: mov r1 = 7; br near")
   expect core.register(2) == 7 and core.next_group == 70_003
   expect core.counts == Counts { cycles: 27, groups: 3, mispredictions: 3, useful: 5 }
+}
+
+test "no instruction assembles with a colon for its semicolon or its guard" (seed: u64) {
+  var rng = random.new(seed)
+  group_count = rng.below(4)
+  above = List.filled_by(group_count, group => "group_{group}: halt ;;\n").join("")
+  before = "{above}group_{group_count}: {"mov r1 = 1; ".repeat(rng.below(2))}"
+  guard = "p{rng.below(64)}"
+  code = any_instruction(edit rng, group_count).text
+  colon = " ".repeat(rng.below(2)) + ":"
+  for (meant, typed) in [
+    ("{code};", "{code}{colon}"),
+    ("({guard}) {code};", "({guard}) {code}{colon}"),
+    ("({guard}) {code};", "{guard}{colon} {code};"),
+  ] {
+    for after in ["", ";", " mov r2 = 2", "\nhalt"] {
+      expect predicore.assemble(before + meant + after) succeeds
+      expect refused_line(before + typed + after) == group_count + 1
+    }
+  }
 }

@@ -24,3 +24,9 @@ pub fn finished(
   expect core.run(100_000) == :halted
   core
 }
+
+// Returns none if the text assembles.
+pub fn refused_line(source: Str) -> Int? {
+  _ = predicore.assemble(source) catch bad { return bad.line }
+  none
+}
