@@ -1,10 +1,5 @@
 # Notes
 
-## Open questions about the spec
-- **What may a label be called?** Here any word or single symbol. So `halt:`, mistyped for `halt;` at
-  the start of a group, is a label and no halt is assembled, and `br 0` goes to a label called `0`
-  and not to group 0. The alternative is to refuse mnemonics, numbers and symbols as labels.
-
 ## Rules that must always hold
 1. A load or store with a false guard never touches memory, never traps, and never makes another trap.
 2. Accumulating comparisons in one group give the same predicates in any order.
@@ -16,6 +11,7 @@
 6. Every instruction that issues is counted once, as useful or as wasted, and the cycles add up.
 7. No bytes that I pass in can crash my program or hang it. They're refused, they trap, or they stop
    at my limit.
+8. Typing `halt:` for `halt;`, or `p1:` for `(p1)`, never assembles.
 
 ## Other rules that a user would notice
 - The whole program is checked before any of it runs, so a bad instruction is refused even if it's
@@ -25,6 +21,10 @@
 - Writing r0, or naming one predicate other than p0 for both of a comparison's results, is refused.
 - Bytes whose last instruction has no stop bit are refused as cut short. Assembly needs no final `;;`.
 - In assembly, a line ends with LF, CR LF or CR, and nothing else ends a comment.
+- A label's bad name is reported ahead of its being inside a group. The reason gives the name and why
+  it can't be a label, and for a name like `p1`, shows that a guard is written `(p1)`.
+- Whatever comes before a colon with no space in it, such as `end-if`, is judged as a label's name.
+  With a space in it, as in `mov r1 = 1:`, it's refused as a bad instruction.
 - An empty program is valid, and halts in no cycles.
 - A trap names the first slot at fault, and for a conflict or an overlap, the later of the two.
 - A slot that both conflicts and has a bad address or a zero divisor is reported as a conflict. A store

@@ -50,25 +50,19 @@ fn Listing.add_line(edit self, text: Str, line: Size) fails Mistake {
   (code, _) = text.cut('#')
   for index, group in code.split_text(";;") {
     if index > 0 { @end_group() }
-    for statement in group.split(';') { @add_statement(tokens_of(statement), line) }
+    for statement in group.split(';') { @add_statement(statement, line) }
   }
 }
 
-fn Listing.add_statement(edit self, tokens: [Str], line: Size) fails Mistake {
-  var rest = tokens
-  while rest is [name, ":", ..] {
-    if @open_slots > 0 {
-      fail Mistake { reason: "{name} is inside a group, so put ;; before it" }
-    }
-
-    if @labels.has(name) {
-      fail Mistake { reason: "there's already a label called {name}" }
-    }
-
-    @labels[name] = @finished_groups
-    rest = rest[2..]
+fn Listing.add_statement(edit self, text: Str, line: Size) fails Mistake {
+  var code = text
+  while cut_label(code) is some((name, after)) {
+    @add_label(name)
+    code = after
   }
 
+  tokens = tokens_of(code)
+  var rest = tokens[..]
   if rest.is_empty() { return }
   if @open_slots >= issue_width {
     fail Mistake { reason: "a group has at most {issue_width} instructions, so end it with ;;" }
@@ -86,6 +80,23 @@ fn Listing.add_statement(edit self, tokens: [Str], line: Size) fails Mistake {
   label: Text? = if parsed.operation is :br { operands.first() } else { none }
   @statements.push(Statement { instruction: Instruction { ..parsed, guard }, label, line })
   @open_slots += 1
+}
+
+fn Listing.add_label(edit self, name: Str) fails Mistake {
+  // This comes first, since the advice to put ;; before a label is wrong for a bad name.
+  if why_not_a_label(name) is some(why) {
+    fail Mistake { reason: "{name} can't be a label, because {why}" }
+  }
+
+  if @open_slots > 0 {
+    fail Mistake { reason: "{name} is inside a group, so put ;; before it" }
+  }
+
+  if @labels.has(name) {
+    fail Mistake { reason: "there's already a label called {name}" }
+  }
+
+  @labels[name] = @finished_groups
 }
 
 fn Listing.end_group(edit self) {
@@ -107,6 +118,43 @@ fn Listing.word_for(self, statement: Statement) -> u64 fails Mistake {
 }
 
 const word_bytes = ascii_set_where(c => c is 'a'..='z' | 'A'..='Z' | '0'..='9' | '_' | '.')
+
+// Returns the name of the label that the text starts with, and what follows its colon. The name can
+// be anything with no space in it, even a colon, so that a bad one is reported whole.
+fn cut_label(text: Str) -> (Str, Str)? {
+  claim if result is some((_, after)) { after.size < text.size }
+
+  code = text.trim_start()
+  if code.is_empty() { return none }
+  colon = 1 + (try code.bytes[1..].find(':'))
+  name = code[..colon].trim_end()
+  if name.words().count() == 1 { (name, code[colon + 1..]) } else { none }
+}
+
+// Returns none if the name is allowed.
+fn why_not_a_label(name: Str) -> Text? {
+  if not name.bytes.all(c => word_bytes.has(c)) {
+    return "a name has only ASCII letters, digits, `_` and `.`"
+  }
+
+  if name.bytes is ['0'..='9', ..] { return "it begins with a digit" }
+  if name == "halt" {
+    return "it's an instruction by itself, which is written `halt;`"
+  }
+
+  if is_numbered("r", name) { return "it looks like a register" }
+  if is_numbered("p", name) {
+    return "it looks like a predicate, and a guard is written `({name})`"
+  }
+
+  none
+}
+
+// Unlike `number_after`, this takes a number of any size.
+fn is_numbered(prefix: Str, name: Str) -> Bool {
+  digits = name.strip_prefix(prefix) else return false
+  not digits.is_empty() and digits.bytes.all(c => c.is_digit())
+}
 
 // A token is a word, or any other single character that isn't a space.
 fn tokens_of(text: Str) -> List<Str> {

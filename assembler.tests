@@ -77,6 +77,46 @@ test "a mistake is reported with its line" {
     == "line 7: a group has at most 6 instructions, so end it with ;;"
 }
 
+test "a bad name is reported with its reason, ahead of its being inside a group" {
+  (name, why) = each(
+    ("halt", "it's an instruction by itself, which is written `halt;`"),
+    ("p1", "it looks like a predicate, and a guard is written `(p1)`"),
+    ("p01", "it looks like a predicate, and a guard is written `(p01)`"),
+    ("p300", "it looks like a predicate, and a guard is written `(p300)`"),
+    ("r1", "it looks like a register"),
+    ("r32", "it looks like a register"),
+    ("0", "it begins with a digit"),
+    ("2nd", "it begins with a digit"),
+  )
+
+  reason = "{name} can't be a label, because {why}"
+  expect complaint("{name}:") == "line 1: {reason}"
+  expect complaint("top: {name}:") == "line 1: {reason}"
+  expect complaint("mov r1 = 1\n{name}:") == "line 2: {reason}"
+  expect complaint("br {name} ;;\n{name}: halt") == "line 2: {reason}"
+  expect complaint("br {name}") == "line 1: there's no label called {name}"
+}
+
+test "a name with any other character in it is reported whole" {
+  name = each(",", "é", ":", "(", "café", "end-if", "$L1", "done?")
+  reason = "{name} can't be a label, because a name has only ASCII letters, digits, `_` and `.`"
+  expect complaint("{name}:") == "line 1: {reason}"
+  expect complaint("{name}: br {name}") == "line 1: {reason}"
+  expect complaint("mov r1 = 1\n {name} :") == "line 2: {reason}"
+}
+
+test "a name that only resembles a bad one is allowed" {
+  name = each(".L1", "if.then", "_2", "halted", "Halt", "sub", "r", "p", "P1", "p1_true")
+  expect words("{name}: br {name}") == [0xa0]
+  expect words("top:{name}\t:br {name}") == [0xa0]
+}
+
+test "a colon after several words or none is a mistake in the instruction" {
+  expect complaint("mov r1 = 1: halt") == "line 1: expected one register or one constant"
+  expect complaint("(p1) halt:") == "line 1: expected something like `halt`"
+  expect complaint("top:: halt") == "line 1: there's no instruction called :"
+}
+
 test "a carriage return ends a comment and an instruction" {
   expect words("# Sets r1.\rmov r1 = 1") == words("mov r1 = 1")
   expect words("mov r1 = 1\rmov r2 = 2") == words("mov r1 = 1; mov r2 = 2")
