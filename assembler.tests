@@ -1,3 +1,5 @@
+import random { Rng }
+
 fn words(source: Str) -> List<u64> { assemble(source).load_le64s(word => word) }
 
 test "each form of instruction has its word" {
@@ -158,4 +160,29 @@ test "whatever assembles is a program that loads" (picks: Picks) {
     bytes = assemble(text) catch _ { continue }
     _ = program.read_groups(bytes)
   }
+}
+
+// A long run of random fragments hardly ever assembles, so this grows one a line at a time, and
+// keeps the lines that the assembler accepts. It can branch to x, but doesn't define it.
+fn accepted_lines(edit rng: Rng, fragment_count: Int) -> Text {
+  var text = "", kept = 0
+  while kept < fragment_count {
+    picked = rng.sample(fragments, rng.between(1, 4))
+    longer = "{text}{picked.join(" ")}\n"
+    _ = assemble("x: {longer}") catch _ { continue }
+    text = longer
+    kept += picked.size
+  }
+
+  text
+}
+
+test "a text of 5,000 fragments that assembles is a program that loads" (seed: u64) {
+  var rng = random.new(seed)
+
+  // Finding the lines is the slow part, so each run of them is used many times.
+  runs = List.filled_by(15, _ => accepted_lines(edit rng, 20))
+  var parts = List.filled_by(250, _ => runs[rng.below(runs.size)])
+  parts.insert(rng.between(0, parts.size), "x:")
+  expect program.read_groups(assemble(parts.join(";;"))) succeeds
 }
