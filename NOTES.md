@@ -8,10 +8,15 @@
 4. A paired comparison leaves its two predicates opposite, and a clearing one leaves both false inside
    an untaken outer condition.
 5. A group happens whole or not at all: after a trap, I see the machine as it was before that group.
-6. Every instruction that issues is counted once, as useful or as wasted, and the cycles add up.
+6. Every instruction that issues is counted once, as useful or as wasted, and the cycles add up: they're
+   the groups, plus the stalls, plus the penalty for each misprediction.
 7. No bytes that I pass in can crash my program or hang it. They're refused, they trap, or they stop
    at my limit.
 8. Typing `halt:` for `halt;`, or `p1:` for `(p1)`, never assembles.
+9. Latencies change only cycles, stalls and idle slots. Registers, predicates, memory, traps and the
+   other counts are the same at any latencies.
+10. No group issues before what it needs is ready, or waits a cycle longer, in whatever order its
+    instructions are written.
 
 ## Other rules that a user would notice
 - The whole program is checked before any of it runs, so a bad instruction is refused even if it's
@@ -36,3 +41,8 @@
 - A wasted slot is an instruction with a false guard, even a `.unc` that clears its pair. Empty slots
   are idle.
 - `br` and `halt` are predicted even under p0, so the first run of one that skips a group pays the penalty.
+- A result that's sent to p0 is never waited for, even at the program's end.
+- Two `.and` or `.or` comparisons can share a predicate in one group at no cost, but one in a later
+  group waits for it.
+- If I set a guard that isn't ready, its group still waits for it, and then goes by the value I set.
+- An empty program has one count of stalls, for its end, which is number 0.
