@@ -16,6 +16,7 @@ import ./predicates
 import ./predictor { Guess }
 import ./program { Group }
 import ./rules
+import ./scoreboard { Scoreboard }
 
 pub const issue_width = program.issue_width
 pub const default_penalty = 8
@@ -26,6 +27,8 @@ pub type Flaw = instruction.Flaw
 pub type BadProgram = program.BadProgram
 pub type BadAssembly = assembler.BadAssembly
 pub type Cause = issue.Cause
+pub type Latency = scoreboard.Latency
+pub type Latencies = scoreboard.Latencies
 
 // The group that trapped has had no effect. Groups and slots are numbered from 0.
 pub data Trap { group: Size, slot: Size, cause: Cause }
@@ -37,16 +40,17 @@ Trap is Shown {
 pub type Status = halted | paused
 
 // An instruction is useful if its guard was true, and wasted if it was false. A group takes one
-// cycle, and each misprediction adds the core's penalty.
+// cycle, each cycle that it waits is a stall, and each misprediction adds the core's penalty.
 pub data Counts {
   cycles: Int = 0,
   groups: Int = 0,
   mispredictions: Int = 0,
+  stalls: Int = 0,
   useful: Int = 0,
   wasted: Int = 0,
 }
 
-// The slots that held no instruction at all, in a short group or after a misprediction.
+// The slots that held no instruction at all, in a short group, in a stall or after a misprediction.
 pub fn Counts.idle(self) -> Int {
   claim result + @useful + @wasted == 6 * @cycles
 
@@ -55,21 +59,36 @@ pub fn Counts.idle(self) -> Int {
 
 fn add_to(edit count: Int, more: Int) { count = count.checked_add(more) else count_is_too_large() }
 
+fn add_stalls(edit counts: Counts, edit stalls_by_group: [Int], group: Size, stalls: Int) {
+  proved require group < stalls_by_group.size
+
+  add_to(edit counts.cycles, stalls)
+  add_to(edit counts.stalls, stalls)
+  add_to(edit stalls_by_group[group], stalls)
+}
+
 fn count_is_too_large() -> never { panic("a count doesn't fit in 63 bits") }
 
 pub type Core {
   groups: List<Group>,
   guesses: List<Guess>,
   penalty: u16,
+  latencies: Latencies,
   state: State,
+  scoreboard: Scoreboard,
   pub readonly next_group: Size,
   pub readonly counts: Counts,
+
+  // The stalls so far, under the number of the group that waited. The last is the program's end.
+  pub readonly stalls_by_group: List<Int>,
 }
   claim rules.is_set(@state.predicates, 0) and @state.registers[0] == 0
-  claim @guesses.size == @groups.size
+  claim @guesses.size == @groups.size and @stalls_by_group.size == @groups.size + 1
   claim @next_group <= @groups.size and program.targets_are_inside(@groups)
-  claim @counts.cycles == @counts.groups + @penalty * @counts.mispredictions
+  claim @counts.cycles == @counts.groups + @counts.stalls + @penalty * @counts.mispredictions
   claim 0 <= @counts.mispredictions <= @counts.groups
+  claim @counts.stalls == @stalls_by_group.sum()
+  claim every stalls in @stalls_by_group { stalls >= 0 }
   claim @counts.useful >= 0 and @counts.wasted >= 0
   claim @counts.groups <= @counts.useful + @counts.wasted <= issue_width * @counts.groups
 
@@ -83,8 +102,12 @@ pub fn assemble(source: Str) -> List<u8> fails BadAssembly {
 // Checks the whole program, and makes a core that's ready to run its first group. Every register
 // is zero, and every predicate but p0 is false. Addresses count from the start of `memory`, and
 // `penalty` is the cycles that a misprediction costs.
-pub fn Core.new(bytes: [u8], take memory: List<u8> = [], penalty: u16 = default_penalty) -> Core
-    fails BadProgram {
+pub fn Core.new(
+  bytes: [u8],
+  take memory: List<u8> = [],
+  penalty: u16 = default_penalty,
+  latencies: Latencies = Latencies {},
+) -> Core fails BadProgram {
   claim terminates
   claim never panics
   claim succeeds == layout.is_program(bytes)
@@ -97,9 +120,12 @@ pub fn Core.new(bytes: [u8], take memory: List<u8> = [], penalty: u16 = default_
   groups = program.read_groups(bytes)
   Core {
     guesses: List.filled_by(groups.size, Guess.new),
+    stalls_by_group: List.filled(groups.size + 1, 0),
     groups,
     penalty,
+    latencies,
     state: State { registers: [0; register_count], predicates: predicates.at_reset, memory },
+    scoreboard: Scoreboard.new(),
     next_group: 0,
     counts: Counts {},
   }
@@ -137,9 +163,15 @@ pub fn Core.run(edit self, max_groups: Size) -> Status fails Trap {
 
     if @next_group == @groups.size { break }
     group = @groups[@next_group]
+    guards = @state.predicates
     issued = issue.run_group(edit @state, group, edit scratch) catch fault {
       fail Trap { group: @next_group, slot: fault.slot, cause: fault.cause }
     }
+
+    // Waiting can't change what a group does, so it's worked out once the group hasn't trapped.
+    stalls = @scoreboard.wait_for(group, guards, u64(@counts.cycles))
+    add_stalls(edit @counts, edit @stalls_by_group, @next_group, stalls)
+    @scoreboard.record(group, guards, u64(@counts.cycles), @latencies)
 
     add_to(edit @counts.cycles, 1)
     add_to(edit @counts.groups, 1)

@@ -1,0 +1,77 @@
+// When each register and predicate is ready. A value lands as soon as its group has run, so all
+// that's kept here is timing, and none of it can change what a program computes.
+
+import ./conflicts { write_guard }
+import ./instruction { Operation, predicate_count, register_count }
+import ./predicates { is_true }
+import ./program { Group }
+
+pub type Latency = Int where 1 <= it <= 65_535
+
+// The cycles from when an instruction issues until its result is ready. `div` is for `rem` too, and
+// `other` is for the rest of the arithmetic, including `mov`.
+pub data Latencies {
+  load: Latency = 1,
+  mul: Latency = 1,
+  div: Latency = 1,
+  compare: Latency = 1,
+  other: Latency = 1,
+}
+
+// The cycle in which each is ready. It's a u64 because it can be past the largest count of cycles.
+pub type Scoreboard {
+  pub readonly registers: [u64; register_count],
+  pub readonly predicates: [u64; predicate_count],
+}
+
+pub fn Scoreboard.new() -> Scoreboard {
+  Scoreboard { registers: [0; register_count], predicates: [0; predicate_count] }
+}
+
+// How long a group waits, if it could otherwise issue in cycle `now`. `word` has the predicates as
+// they were before the group.
+pub fn Scoreboard.wait_for(self, group: Group, word: u64, now: u64) -> Int {
+  var ready = now
+  for entry in group.slots {
+    // A field that an instruction doesn't use names r0 or p0, which are always ready.
+    slot = entry.instruction
+    ready = max(ready, @predicates[slot.guard])
+    if is_true(word, slot.guard) {
+      ready = max(ready, max(@registers[slot.left], @registers[slot.right]))
+      ready = max(ready, @registers[slot.register])
+    }
+
+    if is_true(word, write_guard(slot)) {
+      ready = max(ready, max(@predicates[slot.first], @predicates[slot.second]))
+    }
+  }
+
+  Int(ready - now)
+}
+
+// Records when the results of a group that issues in cycle `now` will be ready.
+pub fn Scoreboard.record(edit self, group: Group, word: u64, now: u64, latencies: Latencies) {
+  for entry in group.slots {
+    slot = entry.instruction
+    if not is_true(word, write_guard(slot)) { continue }
+    ready = now + u64(latency_of(slot.operation, latencies))
+    match slot.operation.kind {
+      :compute | :load => @registers[slot.register] = ready
+      :compare => {
+        if slot.first != 0 { @predicates[slot.first] = ready }
+        if slot.second != 0 { @predicates[slot.second] = ready }
+      }
+      :store | :branch | :halt => {}
+    }
+  }
+}
+
+fn latency_of(operation: Operation, latencies: Latencies) -> Latency {
+  match operation {
+    :ld1 | :ld2 | :ld4 | :ld8 => latencies.load
+    :mul => latencies.mul
+    :div | :rem => latencies.div
+    :cmp | :cmp_unc | :cmp_and | :cmp_or => latencies.compare
+    else => latencies.other
+  }
+}

@@ -1,0 +1,100 @@
+import predicore { Core, Latencies }
+import sim
+import tasks
+
+const slow = Latencies { load: 3, mul: 4, div: 20 }
+const slow_comparisons = Latencies { ..slow, compare: 3 }
+
+fn core_at(latencies: Latencies, source: Str) -> Core {
+  var core = Core.new(predicore.assemble(source), List.filled(16, u8(0)), latencies: latencies)
+  core.set_register(2, 100)
+  core.set_register(3, 7)
+  core
+}
+
+fn finished(source: Str, latencies: Latencies = slow) -> Core {
+  var core = core_at(latencies, source)
+  expect core.run(100) == :halted
+  expect core.counts.stalls == core.stalls_by_group.sum()
+  core
+}
+
+// The cycles, and the stalls of each group and of the end.
+fn timing(source: Str, latencies: Latencies = slow) -> (Int, List<Int>) {
+  core = finished(source, latencies)
+  (core.counts.cycles, core.stalls_by_group)
+}
+
+test "a group waits for its operands" {
+  expect timing("ld1 r1 = [r0] ;; add r4 = r1, 1") == (4, [0, 2, 0])
+  expect finished("ld1 r1 = [r0] ;; add r4 = r1, 1").counts.idle() == 22
+  expect timing("ld1 r1 = [r0] ;; mov r5 = 1 ;; st1 [r0] = r1") == (4, [0, 0, 1, 0])
+  expect timing("ld1 r1 = [r0]; mul r4 = r2, r3 ;; add r5 = r1, 1; add r6 = r0, r4")
+    == (5, [0, 3, 0])
+}
+
+test "an instruction with a false guard needs nothing more, and writes nothing" {
+  expect timing("(p1) ld1 r1 = [r0 + 99] ;; add r4 = r1, 1") == (2, [0, 0, 0])
+  expect timing("ld1 r1 = [r0] ;; (p1) st1 [r1] = r1 ;; mov r4 = 1") == (3, [0, 0, 0, 0])
+}
+
+test "a group waits to write a register that isn't ready" {
+  source = "div r1 = r2, r3 ;; mov r1 = 5"
+  expect timing(source) == (21, [0, 19, 0]) and finished(source).register(1) == 5
+}
+
+test "a group waits for its guards" {
+  source = "cmp.ne p1 = r0, r0 ;; (p1) cmp.eq.unc p2, p3 = r0, r0 ;; (p2) mov r1 = 1"
+  expect timing(source, slow_comparisons) == (7, [0, 2, 2, 0])
+  expect timing("cmp.eq.and p1 = r0, r0 ;; (p1) mov r1 = 1", slow_comparisons) == (4, [0, 2, 0])
+}
+
+test "p0 is always ready" {
+  expect timing("cmp.eq p1 = r0, r0 ;; mov r1 = 1 ;; mov r4 = 2", slow_comparisons)
+    == (3, [0, 0, 0, 0])
+}
+
+test "a group's own comparison doesn't change which of its guards count" {
+  expect timing("div r1 = r2, r3 ;; cmp.eq p1 = r0, r0; (p1) add r4 = r1, 1 ;; mov r5 = r1")
+    == (21, [0, 0, 18, 0])
+}
+
+test "under a false guard, a clearing comparison needs its predicates but not its operands" {
+  source = "div r1 = r2, r3; cmp.eq p2 = r0, r0 ;; (p1) cmp.eq.unc p3, p2 = r1, r1 ;; mov r5 = r1"
+  expect timing(source, slow_comparisons) == (21, [0, 2, 16, 0])
+}
+
+test "results get closer to ready during a penalty" {
+  expect timing("rem r1 = r2, r3; br x ;; halt ;; x: add r4 = r1, 1") == (21, [0, 0, 11, 0])
+  expect timing("mul r1 = r2, r3; br x ;; halt ;; x: add r4 = r1, 1") == (10, [0, 0, 0, 0])
+}
+
+test "a long stall is counted in one go" {
+  var core = core_at(Latencies { ..slow, div: 65_535 }, "x: div r2 = r2, 1; br x")
+  expect core.run(1_000_000) == :paused
+  expect core.counts.cycles == 65_534_934_466 and core.counts.mispredictions == 1
+  expect core.counts.stalls == 65_533_934_458 and core.stalls_by_group == [65_533_934_458, 0]
+}
+
+// This runs in a task of its own, so that a panic comes back as a failure.
+fn cycles_with(chosen: [Int]) -> Int {
+  tasks.isolated(() => {
+    latencies = Latencies {
+      load: chosen[0],
+      mul: chosen[1],
+      div: chosen[2],
+      compare: chosen[3],
+      other: chosen[4],
+    }
+
+    finished("", latencies).counts.cycles
+  })
+}
+
+test "a latency outside 1 to 65,535 panics" {
+  sim.allow_panics(1)
+  var chosen = [65_535; 5]
+  expect cycles_with(chosen) == 0
+  chosen[each(0..5)] = each(0, 65_536)
+  expect cycles_with(chosen) fails tasks.StopReport { reason: :panic, .. }
+}
