@@ -189,6 +189,11 @@ pub fn Core.run(edit self, max_groups: Size) -> Status fails Trap {
       add_to(edit @counts.cycles, @penalty)
     }
 
+    if next == @groups.size {
+      last_stalls = @scoreboard.wait_for_all(u64(@counts.cycles))
+      add_stalls(edit @counts, edit @stalls_by_group, next, last_stalls)
+    }
+
     @next_group = next
   }
 

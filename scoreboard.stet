@@ -49,6 +49,14 @@ pub fn Scoreboard.wait_for(self, group: Group, word: u64, now: u64) -> Int {
   Int(ready - now)
 }
 
+// How long the program's end waits, if it's reached in cycle `now`.
+pub fn Scoreboard.wait_for_all(self, now: u64) -> Int {
+  var ready = now
+  for cycle in @registers { ready = max(ready, cycle) }
+  for cycle in @predicates { ready = max(ready, cycle) }
+  Int(ready - now)
+}
+
 // Records when the results of a group that issues in cycle `now` will be ready.
 pub fn Scoreboard.record(edit self, group: Group, word: u64, now: u64, latencies: Latencies) {
   for entry in group.slots {

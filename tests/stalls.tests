@@ -1,4 +1,4 @@
-import predicore { Core, Latencies }
+import predicore { Core, Counts, Latencies, Trap }
 import sim
 import tasks
 
@@ -67,6 +67,67 @@ test "under a false guard, a clearing comparison needs its predicates but not it
 test "results get closer to ready during a penalty" {
   expect timing("rem r1 = r2, r3; br x ;; halt ;; x: add r4 = r1, 1") == (21, [0, 0, 11, 0])
   expect timing("mul r1 = r2, r3; br x ;; halt ;; x: add r4 = r1, 1") == (10, [0, 0, 0, 0])
+}
+
+test "the end waits for every result, after any penalty" {
+  source = "div r1 = r2, r3 ;; (p1) mov r1 = 5"
+  expect timing(source) == (20, [0, 0, 18]) and finished(source).register(1) == 14
+  expect timing("div r1 = r2, r3; halt ;; mov r4 = 1") == (20, [0, 0, 11])
+  expect timing("(p1) cmp.eq.unc p0, p63 = r0, r0", slow_comparisons) == (3, [0, 2])
+  expect timing("cmp.eq p0, p0 = r0, r0", slow_comparisons) == (1, [0, 0])
+  expect timing("") == (0, [0])
+}
+
+test "each instruction has the latency of its kind" {
+  latencies = Latencies { load: 2, mul: 3, div: 4, compare: 5, other: 6 }
+  cycles = [
+    (2, ["ld1", "ld2", "ld4", "ld8"].map(name => "{name} r1 = [r0]")),
+    (3, ["mul"].map(name => "{name} r1 = r2, r3")),
+    (4, ["div", "rem"].map(name => "{name} r1 = r2, r3")),
+    (5, ["eq", "eq.unc", "eq.and", "ne.or"].map(name => "cmp.{name} p1 = r0, r0")),
+    (6, ["add", "sub", "and", "or", "xor", "shl", "shr", "sar"].map(name => "{name} r1 = r2, r3")),
+  ]
+
+  for (latency, sources) in cycles {
+    for source in sources {
+      expect timing(source, latencies) == (latency, [0, latency - 1])
+    }
+  }
+
+  expect timing("mov r1 = 1", latencies) == (6, [0, 5])
+  expect timing("st8 [r0] = r2; halt", latencies) == (1, [0, 0])
+}
+
+test "a group that traps adds no stalls, and waits when it does run" {
+  var core = core_at(slow, "ld1 r1 = [r0] ;; div r4 = r2, r1")
+  expect core.run(9) fails Trap { group: 1, slot: 0, cause: :divide_by_zero }
+  expect core.counts == Counts { cycles: 1, groups: 1, useful: 1 }
+  expect core.stalls_by_group == [0, 0, 0]
+
+  core.set_register(1, 5)
+  for _ in 0..2 {
+    expect core.run(9) == :halted and core.register(4) == 20
+    expect core.counts == Counts { cycles: 23, groups: 2, stalls: 21, useful: 2 }
+    expect core.stalls_by_group == [0, 2, 19]
+  }
+}
+
+test "a pause waits for nothing, and the step that runs the last group waits for the end" {
+  var core = core_at(slow, "div r1 = r2, r3 ;; mov r4 = 1")
+  expect core.run(1) == :paused and core.register(1) == 14 and core.counts.cycles == 1
+  expect core.run(1) == :halted and core.stalls_by_group == [0, 0, 18]
+}
+
+test "setting a guard changes its value, and not when it's ready" {
+  var core = core_at(slow_comparisons, "cmp.ne p1 = r0, r0 ;; (p1) mul r1 = r2, r3")
+  expect core.run(1) == :paused
+  core.set_predicate(1, true)
+  expect core.run(1) == :halted and core.register(1) == 700 and core.stalls_by_group == [0, 2, 3]
+}
+
+test "accumulating comparisons only wait for each other across groups" {
+  expect timing("cmp.eq.or p1 = r0, 1; cmp.eq.or p1 = r0, 2", slow_comparisons) == (3, [0, 2])
+  expect timing("cmp.eq.or p1 = r0, 1 ;; cmp.eq.or p1 = r0, 2", slow_comparisons) == (6, [0, 2, 2])
 }
 
 test "a long stall is counted in one go" {
