@@ -1,4 +1,4 @@
-import predicore { Core, Trap }
+import predicore { Core, Counts, Latencies, Trap }
 import random { Rng }
 import ./model { Model }
 
@@ -6,6 +6,9 @@ import ./model { Model }
 const registers: List<Int> = [0, 1, 2, 3, 4, 31]
 const predicates: List<Int> = [0, 1, 2, 3, 32, 63]
 const extremes: List<Int> = [-1, 63, 64, -0x8000_0000, Int.min_value(), Int.max_value()]
+
+// These fall on both sides of a misprediction's nine cycles.
+const latencies: List<Int> = [1, 1, 1, 2, 3, 4, 9, 10, 25]
 const memory_size = 24
 
 fn pick(edit rng: Rng, choices: [Int]) -> Int { choices[rng.below(choices.size)] }
@@ -54,6 +57,16 @@ fn any_groups(edit rng: Rng) -> List<List<u64>> {
   List.filled_by(count, _ => List.filled_by(1 + rng.below(6), _ => any_word(edit rng, count)))
 }
 
+fn any_latencies(edit rng: Rng) -> Latencies {
+  Latencies {
+    load: pick(edit rng, latencies),
+    mul: pick(edit rng, latencies),
+    div: pick(edit rng, latencies),
+    compare: pick(edit rng, latencies),
+    other: pick(edit rng, latencies),
+  }
+}
+
 fn bytes_of(groups: [List<u64>]) -> List<u8> {
   var bytes = List<u8>()
   for group in groups {
@@ -66,7 +79,7 @@ fn bytes_of(groups: [List<u64>]) -> List<u8> {
 }
 
 fn core_like(model: Model, bytes: [u8]) -> Core {
-  var core = Core.new(bytes, model.memory)
+  var core = Core.new(bytes, model.memory, latencies: model.latencies)
   copy_inputs(model, edit core)
   core
 }
@@ -82,7 +95,12 @@ fn scramble(edit rng: Rng, edit model: Model) {
 }
 
 fn any_model(edit rng: Rng) -> Model {
-  var model = Model { groups: any_groups(edit rng), memory: rng.bytes(memory_size) }
+  var model = Model {
+    groups: any_groups(edit rng),
+    memory: rng.bytes(memory_size),
+    latencies: each(Latencies {}, any_latencies(edit rng)),
+  }
+
   scramble(edit rng, edit model)
   model
 }
@@ -101,12 +119,18 @@ fn run_model(edit model: Model, max_groups: Size) -> Trap? {
   none
 }
 
-fn expect_same_state(core: Core, model: Model) {
+fn expect_same_values(core: Core, model: Model) {
   expect List.filled_by(32, n => core.register(u8(n))) == model.registers
   expect List.filled_by(64, n => core.predicate(u8(n))) == model.predicates
   expect core.memory() == model.memory
   expect core.next_group == model.next_group
+}
+
+fn expect_same_state(core: Core, model: Model) {
+  expect_same_values(core, model)
   expect core.counts == model.counts
+  expect core.stalls_by_group
+    == List.filled_by(model.groups.size + 1, group => model.stalls.get(group) else 0)
 }
 
 test "the core agrees with the model, through pauses and traps" (seed: u64) {
@@ -137,13 +161,25 @@ test "the order of a group's slots changes nothing but which fault is reported" 
   expect_same_state(core, model)
 }
 
+test "any latencies change only the time that a run takes" (seed: u64, chosen: Latencies) {
+  var rng = random.new(seed)
+  var model = Model { ..any_model(edit rng), latencies: chosen }
+  var core = core_like(model, bytes_of(model.groups))
+  model.latencies = Latencies {}
+  expect trap_of(edit core, 20) == run_model(edit model, 20)
+  expect_same_values(core, model)
+
+  stalls = core.counts.stalls
+  expect core.counts == Counts { ..model.counts, stalls, cycles: model.counts.cycles + stalls }
+}
+
 test "a program with a flipped bit is refused, or runs as the model does" (seed: u64) {
   var rng = random.new(seed)
   var model = any_model(edit rng)
   var bytes = bytes_of(model.groups)
   at = rng.below(bytes.size)
   bytes[at] ^= u8(1) << rng.below(8)
-  var core = Core.new(bytes, model.memory) catch _ { return }
+  var core = Core.new(bytes, model.memory, latencies: model.latencies) catch _ { return }
   copy_inputs(model, edit core)
 
   model.groups = [[]]

@@ -1,25 +1,31 @@
 // A slow, plain version of the machine. It reads the words itself, keeps a Bool for each predicate,
-// lists a group's writes and then looks for conflicts. It shares no code with the package, and
-// takes only valid programs.
+// lists a group's writes and then looks for conflicts, and waits one cycle at a time. It shares no
+// code with the package, and takes only valid programs.
 
-import predicore { Cause, Counts, Trap }
+import predicore { Cause, Counts, Latencies, Trap }
 
-type Place = register(Int) | predicate(Int) | byte(Int) | next_group
+pub type Place = register(Int) | predicate(Int) | byte(Int) | next_group
 
 // An accumulating write can only push its predicate one way, and has no value if it doesn't push.
 type Style = ordinary | only_sets | only_clears
 type Write { place: Place, value: Int?, style: Style = :ordinary }
+
+// A result that isn't ready yet.
+pub data Pending { place: Place, cycles_left: Int }
 
 type Refusal { cause: Cause }
 
 pub data Model {
   groups: List<List<u64>>,
   memory: List<u8>,
+  latencies: Latencies,
   registers: List<Int> = List.filled(32, 0),
   predicates: List<Bool> = List.filled_by(64, n => n == 0),
   next_group: Int = 0,
   guesses: Map<Int, (Int, Bool)> = Map(),
+  pending: List<Pending> = [],
   counts: Counts = Counts {},
+  stalls: Map<Int, Int> = Map(),
 }
 
 fn field(word: u64, from: Int, size: Int) -> Int { Int((word >> from) % (u64(1) << size)) }
@@ -38,6 +44,15 @@ pub fn Model.step(edit self) -> Trap? {
     }
   }
 
+  needs = words.flat_map(word => @places_read(word) + @places_written(word))
+  while @pending.any(result => needs.has(result.place)) { @stall() }
+  for word in words {
+    for place in @places_written(word) {
+      @pending.push(Pending { place, cycles_left: @latency(field(word, 0, 7)) })
+    }
+  }
+
+  @tick()
   useful = words.count(word => @predicates[field(word, 8, 6)])
   @counts.useful += useful
   @counts.wasted += words.size - useful
@@ -55,11 +70,56 @@ pub fn Model.step(edit self) -> Trap? {
   }
 
   (guess, was_right) = @guesses.get(@next_group) else (@next_group + 1, false)
-  if guess != next { @counts.mispredictions += 1 }
+  if guess != next {
+    @counts.mispredictions += 1
+    for _ in 0..8 { @tick() }
+  }
+
   @guesses[@next_group] = (if was_right { guess } else { next }, guess == next)
-  @counts.cycles = @counts.groups + 8 * @counts.mispredictions
   @next_group = next
+  while next == @groups.size and not @pending.is_empty() { @stall() }
   none
+}
+
+fn Model.tick(edit self) {
+  @counts.cycles += 1
+  for edit result in @pending { result.cycles_left -= 1 }
+  @pending.retain(result => result.cycles_left > 0)
+}
+
+fn Model.stall(edit self) {
+  @counts.stalls += 1
+  @stalls.increment(@next_group)
+  @tick()
+}
+
+fn Model.places_read(self, word: u64) -> List<Place> {
+  opcode = field(word, 0, 7)
+  guard = field(word, 8, 6)
+  var places: List<Place> = [:predicate(guard)]
+  if not @predicates[guard] or opcode is 0x20 | 0x21 { return places }
+  places.push(:register(field(word, 26, 5)))
+  if field(word, 31, 1) == 1 { places.push(:register(field(word, 32, 32))) }
+  if opcode is 0x18..=0x1b { places.push(:register(field(word, 14, 6))) }
+  places
+}
+
+fn Model.places_written(self, word: u64) -> List<Place> {
+  opcode = field(word, 0, 7)
+  if not @predicates[field(word, 8, 6)] and opcode / 16 != 5 { return [] }
+  if opcode <= 0x13 { return [:register(field(word, 14, 6))] }
+  if opcode < 0x40 { return [] }
+  [field(word, 14, 6), field(word, 20, 6)].filter(n => n != 0).map(n => Place.predicate(n))
+}
+
+fn Model.latency(self, opcode: Int) -> Int {
+  match opcode {
+    0x03 => @latencies.mul
+    0x04 | 0x05 => @latencies.div
+    0x10..=0x13 => @latencies.load
+    0x40..=0x7f => @latencies.compare
+    else => @latencies.other
+  }
 }
 
 fn Model.add_writes(self, word: u64, edit writes: List<Write>) fails Refusal {
