@@ -154,6 +154,9 @@ pub fn Core.run(edit self, max_groups: Size) -> Status fails Trap {
       and rules.is_first_fault(@groups[stopped].slots, @state, slot, cause)
   }
 
+  // If every result is ready by the next cycle, nothing waits, and the scoreboard can be left
+  // alone.
+  can_stall = @latencies != Latencies {}
   var scratch = issue.Scratch.new()
   for done in 0..max_groups {
     invariant @counts.groups == old @counts.groups + done
@@ -169,9 +172,11 @@ pub fn Core.run(edit self, max_groups: Size) -> Status fails Trap {
     }
 
     // Waiting can't change what a group does, so it's worked out once the group hasn't trapped.
-    stalls = @scoreboard.wait_for(group, guards, u64(@counts.cycles))
-    add_stalls(edit @counts, edit @stalls_by_group, @next_group, stalls)
-    @scoreboard.record(group, guards, u64(@counts.cycles), @latencies)
+    if can_stall {
+      stalls = @scoreboard.wait_for(group, guards, u64(@counts.cycles))
+      add_stalls(edit @counts, edit @stalls_by_group, @next_group, stalls)
+      @scoreboard.record(group, guards, u64(@counts.cycles), @latencies)
+    }
 
     add_to(edit @counts.cycles, 1)
     add_to(edit @counts.groups, 1)
@@ -189,7 +194,7 @@ pub fn Core.run(edit self, max_groups: Size) -> Status fails Trap {
       add_to(edit @counts.cycles, @penalty)
     }
 
-    if next == @groups.size {
+    if can_stall and next == @groups.size {
       last_stalls = @scoreboard.wait_for_all(u64(@counts.cycles))
       add_stalls(edit @counts, edit @stalls_by_group, next, last_stalls)
     }

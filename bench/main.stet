@@ -1,5 +1,5 @@
 // Times the core on a few kinds of program, and the loading of a large one.
-import predicore { Core }
+import predicore { Core, Latencies }
 import random
 
 const memory_size = 1 << 24
@@ -28,8 +28,8 @@ const branching = """
   join: (p9) br next ;;
   """
 
-fn time_run(name: Str, source: Str, memory: [u8]) {
-  var core = Core.new(predicore.assemble(source), copy memory)
+fn time_run(name: Str, source: Str, memory: [u8], latencies: Latencies) {
+  var core = Core.new(predicore.assemble(source), copy memory, latencies: latencies)
   core.set_register(2, memory.size)
   start = Clock.monotonic()
   status = core.run(10 * memory.size)
@@ -54,8 +54,17 @@ fn time_loading() {
 fn main() {
   var rng = random.new(1)
   memory = rng.bytes(memory_size)
-  time_run("arithmetic", arithmetic, memory)
-  time_run("predicated", predicated, memory)
-  time_run("branching", branching, memory)
+  timings = [
+    ("", Latencies {}),
+    (" with short stalls", Latencies { load: 3, mul: 4 }),
+    (" with long stalls", Latencies { load: 65_535, mul: 65_535 }),
+  ]
+
+  for (suffix, latencies) in timings {
+    time_run("arithmetic{suffix}", arithmetic, memory, latencies)
+    time_run("predicated{suffix}", predicated, memory, latencies)
+    time_run("branching{suffix}", branching, memory, latencies)
+  }
+
   time_loading()
 }
