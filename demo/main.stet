@@ -1,7 +1,9 @@
 // Counts the capitals, small letters and other bytes in a text, with three versions of one loop,
 // and prints what each costs. Each version is given the text in memory and its size in r2, and
 // leaves its answers in r4, r5 and r6. The text can't be empty.
-import predicore { Core }
+//
+// Then it runs two versions of a loop that seldom needs to divide, with and without latencies.
+import predicore { Core, Latencies }
 import random
 
 // if c < 'A' { other } else if c <= 'Z' { capital } else if c < 'a' or c > 'z' { other } else { small }
@@ -45,8 +47,23 @@ const with_accumulation = """
         sub r6 = r6, r5 ;;
   """
 
-fn finished(source: Str, text: [u8]) -> Core {
-  var core = Core.new(predicore.assemble(source), copy text)
+// Both of these add up the bytes into r4, but take a third of any that's over 127.
+const guarded_division = """
+  next: ld1 r3 = [r1]; add r1 = r1, 1 ;;
+        cmp.gt p1, p2 = r3, 127; cmp.lt p9 = r1, r2 ;;
+        (p1) div r3 = r3, 3 ;;
+        add r4 = r4, r3; (p9) br next ;;
+  """
+
+// This saves a group by dividing every byte, before it knows whether it needs the quotient.
+const eager_division = """
+  next: ld1 r3 = [r1]; add r1 = r1, 1 ;;
+        cmp.gt p1, p2 = r3, 127; cmp.lt p9 = r1, r2; div r5 = r3, 3 ;;
+        (p1) add r4 = r4, r5; (p2) add r4 = r4, r3; (p9) br next ;;
+  """
+
+fn finished(source: Str, text: [u8], latencies: Latencies = Latencies {}) -> Core {
+  var core = Core.new(predicore.assemble(source), copy text, latencies: latencies)
   core.set_register(2, text.size)
   if core.run(10 * text.size) is :paused { panic("no version takes ten groups for a byte") }
   core
@@ -73,6 +90,17 @@ fn compare_versions(title: Str, text: [u8]) {
   }
 }
 
+fn compare_divisions(title: Str, latencies: Latencies) {
+  bytes = List.filled_by(1000, at => if at % 100 == 0 { u8(200) } else { 10 })
+  print_row(title, ["sum", "missed", "cycles", "stalls", "  by group, and then at the end"])
+  for (name, source) in [("guarded", guarded_division), ("always", eager_division)] {
+    core = finished(source, bytes, latencies)
+    counts = core.counts
+    numbers = [core.register(4), counts.mispredictions, counts.cycles, counts.stalls]
+    print_row("  {name}", numbers.map(n => "{n}") + ["  {core.stalls_by_group}"])
+  }
+}
+
 fn main() {
   var rng = random.new(1)
   text = List.filled_by(1000, _ => u8(rng.between(' ', '~')))
@@ -80,4 +108,9 @@ fn main() {
 
   // Branches do well when they're easy to predict.
   compare_versions("Sorted text", text.sorted())
+
+  // Dividing every byte only pays while a division is as quick as an addition.
+  Console.print("\nDividing one byte in a hundred")
+  compare_divisions("No latencies", Latencies {})
+  compare_divisions("Load 3, div 20", Latencies { load: 3, mul: 4, div: 20 })
 }
