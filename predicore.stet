@@ -17,6 +17,7 @@ import ./predictor { Guess }
 import ./program { Group }
 import ./rules
 import ./scoreboard { Scoreboard }
+import ./waits
 
 pub const issue_width = program.issue_width
 pub const default_penalty = 8
@@ -92,6 +93,14 @@ pub type Core {
   claim @counts.useful >= 0 and @counts.wasted >= 0
   claim @counts.groups <= @counts.useful + @counts.wasted <= issue_width * @counts.groups
 
+  // No wait is as long as the longest latency, so at the defaults there are none.
+  claim waits.is_all_ready(@scoreboard, @counts.cycles + waits.longest(@latencies) - 1)
+  claim if waits.longest(@latencies) == 1 { @counts.stalls == 0 }
+
+  // A result gets closer to ready during a penalty, so a group costs the longer and not both.
+  claim @counts.cycles <= 65_536 * @counts.groups
+  claim waits.is_all_ready(@scoreboard, 65_536 * @counts.groups)
+
 pub fn assemble(source: Str) -> List<u8> fails BadAssembly {
   claim terminates
   claim never panics
@@ -116,6 +125,8 @@ pub fn Core.new(
   claim if succeeds {
     is_at_reset(result) and result.state.memory == old memory and result.penalty == penalty
   }
+
+  claim if succeeds { result.latencies == latencies }
 
   groups = program.read_groups(bytes)
   Core {
@@ -160,6 +171,7 @@ pub fn Core.run(edit self, max_groups: Size) -> Status fails Trap {
   var scratch = issue.Scratch.new()
   for done in 0..max_groups {
     invariant @counts.groups == old @counts.groups + done
+    invariant can_stall == (waits.longest(@latencies) > 1)
 
     // Each pass is one step, and a trap leaves the loop before anything has changed.
     invariant reaches(old self, self, done)
@@ -167,6 +179,7 @@ pub fn Core.run(edit self, max_groups: Size) -> Status fails Trap {
     if @next_group == @groups.size { break }
     group = @groups[@next_group]
     guards = @state.predicates
+    spec before = self
     issued = issue.run_group(edit @state, group, edit scratch) catch fault {
       fail Trap { group: @next_group, slot: fault.slot, cause: fault.cause }
     }
@@ -178,6 +191,8 @@ pub fn Core.run(edit self, max_groups: Size) -> Status fails Trap {
       @scoreboard.record(group, guards, u64(@counts.cycles), @latencies)
     }
 
+    prove waits.is_all_ready(@scoreboard, @counts.cycles + waits.longest(@latencies))
+    prove @counts.cycles <= 65_536 * @counts.groups
     add_to(edit @counts.cycles, 1)
     add_to(edit @counts.groups, 1)
     add_to(edit @counts.useful, group.slots.size - issued.wasted)
@@ -194,12 +209,21 @@ pub fn Core.run(edit self, max_groups: Size) -> Status fails Trap {
       add_to(edit @counts.cycles, @penalty)
     }
 
+    prove @counts.cycles == @counts.groups + @counts.stalls + @penalty * @counts.mispredictions
     if can_stall and next == @groups.size {
       last_stalls = @scoreboard.wait_for_all(u64(@counts.cycles))
       add_stalls(edit @counts, edit @stalls_by_group, next, last_stalls)
     }
 
     @next_group = next
+    prove @counts.cycles == @counts.groups + @counts.stalls + @penalty * @counts.mispredictions
+    prove @counts.stalls == @stalls_by_group.sum()
+    prove waits.is_all_ready(@scoreboard, @counts.cycles + waits.longest(@latencies) - 1)
+    prove waits.is_all_ready(@scoreboard, 65_536 * @counts.groups)
+    prove @counts.cycles <= 65_536 * @counts.groups
+    prove is_timed(before, self)
+    prove stalls_as_needed(group, before, self)
+    prove is_step(before, self)
   }
 
   if @next_group < @groups.size { :paused } else { :halted }

@@ -5,6 +5,8 @@ import ./conflicts { write_guard }
 import ./instruction { Operation, predicate_count, register_count }
 import ./predicates { is_true }
 import ./program { Group }
+import ./rules
+import ./waits
 
 pub type Latency = Int where 1 <= it <= 65_535
 
@@ -23,6 +25,7 @@ pub type Scoreboard {
   pub readonly registers: [u64; register_count],
   pub readonly predicates: [u64; predicate_count],
 }
+  claim @registers[0] == 0 and @predicates[0] == 0
 
 pub fn Scoreboard.new() -> Scoreboard {
   Scoreboard { registers: [0; register_count], predicates: [0; predicate_count] }
@@ -31,8 +34,15 @@ pub fn Scoreboard.new() -> Scoreboard {
 // How long a group waits, if it could otherwise issue in cycle `now`. `word` has the predicates as
 // they were before the group.
 pub fn Scoreboard.wait_for(self, group: Group, word: u64, now: u64) -> Int {
+  proved require rules.is_set(word, 0), waits.is_all_ready(self, now + 65_535)
+
+  claim waits.is_its_wait(group.slots, word, self, now, result)
+
   var ready = now
-  for entry in group.slots {
+  for index, entry in group.slots {
+    invariant now <= ready <= now + 65_535
+    invariant waits.is_its_wait(group.slots[..index], word, self, now, ready - now)
+
     // A field that an instruction doesn't use names r0 or p0, which are always ready.
     slot = entry.instruction
     ready = max(ready, @predicates[slot.guard])
@@ -51,6 +61,10 @@ pub fn Scoreboard.wait_for(self, group: Group, word: u64, now: u64) -> Int {
 
 // How long the program's end waits, if it's reached in cycle `now`.
 pub fn Scoreboard.wait_for_all(self, now: u64) -> Int {
+  proved require waits.is_all_ready(self, now + 65_535)
+
+  claim waits.is_final_wait(self, now, result)
+
   var ready = now
   for cycle in @registers { ready = max(ready, cycle) }
   for cycle in @predicates { ready = max(ready, cycle) }
@@ -59,7 +73,17 @@ pub fn Scoreboard.wait_for_all(self, now: u64) -> Int {
 
 // Records when the results of a group that issues in cycle `now` will be ready.
 pub fn Scoreboard.record(edit self, group: Group, word: u64, now: u64, latencies: Latencies) {
-  for entry in group.slots {
+  proved require rules.is_set(word, 0), rules.is_free_of_conflicts(group.slots, word)
+  proved require now <= Int.max_value()
+
+  claim waits.results_are_due(group.slots, word, latencies, now, self)
+  claim waits.rest_is_kept(group.slots, word, old self, self)
+
+  for index, entry in group.slots {
+    invariant @registers[0] == 0 and @predicates[0] == 0
+    invariant waits.results_are_due(group.slots[..index], word, latencies, now, self)
+    invariant waits.rest_is_kept(group.slots[..index], word, old self, self)
+
     slot = entry.instruction
     if not is_true(word, write_guard(slot)) { continue }
     ready = now + u64(latency_of(slot.operation, latencies))

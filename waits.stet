@@ -1,0 +1,123 @@
+// The words for the claims on latencies and stalls. Like rules.stet, none of this is compiled, and
+// it calls none of the code that it judges. `word` has the predicates from before the group.
+
+import ./instruction { Instruction, Predicate, Register }
+import ./program { Slot }
+import ./rules
+import ./scoreboard { Latencies, Scoreboard }
+
+spec fn reads_register(slot: Instruction, word: u64, register: Register) -> Bool {
+  rules.is_set(word, slot.guard)
+    and slot.operation.kind is not :branch | :halt
+    and (register == slot.left
+      or slot.right_is_register and register == slot.right
+      or slot.operation.kind is :store and register == slot.register)
+}
+
+pub spec fn writes_register(slot: Instruction, word: u64, register: Register) -> Bool {
+  rules.is_set(word, slot.guard)
+    and slot.operation.kind is :compute | :load
+    and register == slot.register
+}
+
+// What the comparison's test finds doesn't matter.
+pub spec fn writes_predicate(slot: Instruction, word: u64, predicate: Predicate) -> Bool {
+  rules.is_active(slot, word)
+    and slot.operation.kind is :compare
+    and predicate != 0
+    and (predicate == slot.first or predicate == slot.second)
+}
+
+// Whether all that this instruction needs is ready in that cycle.
+pub spec fn has_its_needs(slot: Instruction, word: u64, board: Scoreboard, cycle: Int) -> Bool {
+  has_registers = every register: Register {
+    if reads_register(slot, word, register) or writes_register(slot, word, register) {
+      board.registers[register] <= cycle
+    }
+  }
+
+  has_registers and every predicate: Predicate {
+    if predicate == slot.guard or writes_predicate(slot, word, predicate) {
+      board.predicates[predicate] <= cycle
+    }
+  }
+}
+
+pub spec fn can_issue(slots: [Slot], word: u64, board: Scoreboard, cycle: Int) -> Bool {
+  every slot in slots { has_its_needs(slot.instruction, word, board, cycle) }
+}
+
+// Whether that many stalls from `now` reach the first cycle in which the group can issue.
+pub spec fn is_its_wait(
+  slots: [Slot],
+  word: u64,
+  board: Scoreboard,
+  now: Int,
+  stalls: Int,
+) -> Bool {
+  stalls >= 0
+    and can_issue(slots, word, board, now + stalls)
+    and (stalls == 0 or not can_issue(slots, word, board, now + stalls - 1))
+}
+
+pub spec fn is_all_ready(board: Scoreboard, cycle: Int) -> Bool {
+  (every ready in board.registers { ready <= cycle })
+    and every ready in board.predicates { ready <= cycle }
+}
+
+// Whether that many stalls from `now` reach the first cycle in which every result is ready.
+pub spec fn is_final_wait(board: Scoreboard, now: Int, stalls: Int) -> Bool {
+  stalls >= 0
+    and is_all_ready(board, now + stalls)
+    and (stalls == 0 or not is_all_ready(board, now + stalls - 1))
+}
+
+pub spec fn latency_of(slot: Instruction, latencies: Latencies) -> Int {
+  if slot.operation.kind is :load { return latencies.load }
+  if slot.operation.kind is :compare { return latencies.compare }
+  if slot.operation is :mul { return latencies.mul }
+  if slot.operation is :div | :rem { latencies.div } else { latencies.other }
+}
+
+pub spec fn longest(latencies: Latencies) -> Int {
+  max(
+    max(latencies.load, latencies.mul),
+    max(latencies.div, max(latencies.compare, latencies.other)),
+  )
+}
+
+// Whether each result of a group that issued in that cycle is ready its latency later. No group
+// can issue before the next cycle, so an earlier time is as good as that one.
+pub spec fn results_are_due(
+  slots: [Slot],
+  word: u64,
+  latencies: Latencies,
+  issued: Int,
+  board: Scoreboard,
+) -> Bool {
+  every slot in slots {
+    due = issued + latency_of(slot.instruction, latencies)
+    (every register: Register {
+      if writes_register(slot.instruction, word, register) {
+        max(Int(board.registers[register]), issued + 1) == due
+      }
+    })
+      and every predicate: Predicate {
+        if writes_predicate(slot.instruction, word, predicate) {
+          max(Int(board.predicates[predicate]), issued + 1) == due
+        }
+      }
+  }
+}
+
+// Whether all that the group doesn't write is ready when it would have been.
+pub spec fn rest_is_kept(slots: [Slot], word: u64, before: Scoreboard, after: Scoreboard) -> Bool {
+  (every register: Register {
+    after.registers[register] == before.registers[register]
+      or any slot in slots { writes_register(slot.instruction, word, register) }
+  })
+    and every predicate: Predicate {
+      after.predicates[predicate] == before.predicates[predicate]
+        or any slot in slots { writes_predicate(slot.instruction, word, predicate) }
+    }
+}
