@@ -6,7 +6,7 @@ pub module
 // Programs come from outside, so every index and sum here and in the imports has to be proved.
 must only panic explicitly
 
-part steps
+part steps, proofs/latencies
 
 import ./assembler
 import ./instruction { register_count }

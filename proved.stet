@@ -2,7 +2,7 @@
 
 import ./instruction { Flaw, Instruction, Predicate, register_count }
 import ./issue { Issued, Scratch, State }
-import ./predicore { Core }
+import ./predicore { BadProgram, Core, Latencies, Status, Trap }
 import ./program { Group, Slot }
 import ./rules
 
@@ -13,6 +13,43 @@ pub fn counts_have_room(edit core: Core, max_groups: Size) {
   claim never panics
 
   _ = core.run(max_groups) catch _ { return }
+}
+
+// Cores for one program start out the same at any latencies.
+pub fn start_alike(
+  bytes: [u8],
+  memory: [u8],
+  penalty: u16,
+  one: Latencies,
+  other: Latencies,
+) -> (Core, Core) fails BadProgram {
+  claim if succeeds { predicore.differ_only_in_time(result.0, result.1) }
+
+  (Core.new(bytes, copy memory, penalty, one), Core.new(bytes, copy memory, penalty, other))
+}
+
+type Ending = stopped(Status) | trapped(Trap)
+
+// A run keeps them so, and ends the same way on both, even if that's a trap.
+pub fn run_alike(edit a: Core, edit b: Core, max_groups: Size) -> Bool {
+  proved require predicore.differ_only_in_time(a, b)
+
+  claim result
+  claim predicore.differ_only_in_time(a, b)
+
+  one = Ending.stopped(a.run(max_groups)) catch trap { :trapped(trap) }
+  other = Ending.stopped(b.run(max_groups)) catch trap { :trapped(trap) }
+  spec a_count = a.counts.groups - old a.counts.groups
+  spec b_count = b.counts.groups - old b.counts.groups
+  prove if a_count <= b_count { a_count == b_count and predicore.differ_only_in_time(a, b) } by {
+    predicore.runs_agree(old a, old b, a, b, a_count, b_count)
+  }
+
+  prove if b_count < a_count { false } by {
+    predicore.runs_agree(old b, old a, b, a, b_count, a_count)
+  }
+
+  one == other
 }
 
 // An edit through `memory()` stays in the core, and changes no other byte.

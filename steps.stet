@@ -90,3 +90,12 @@ spec fn stalls_as_needed(group: Group, before: Core, after: Core) -> Bool {
       other == before.next_group or after.stalls_by_group[other] == before.stalls_by_group[other]
     }
 }
+
+// Whether two cores are the same but for their latencies, cycles, stalls and when things are ready.
+internal spec fn differ_only_in_time(a: Core, b: Core) -> Bool {
+  identical(a.groups, b.groups)
+    and a.guesses == b.guesses
+    and a.state == b.state
+    and a.next_group == b.next_group
+    and a.counts == Counts { ..b.counts, cycles: a.counts.cycles, stalls: a.counts.stalls }
+}
