@@ -5,6 +5,8 @@ import ./issue { Issued, Scratch, State }
 import ./predicore { BadProgram, Core, Latencies, Status, Trap }
 import ./program { Group, Slot }
 import ./rules
+import ./scoreboard { Scoreboard }
+import ./waits
 
 // A group costs at most 2^16 cycles, so no count is too large until a core has run 2^47 of them.
 pub fn counts_have_room(edit core: Core, max_groups: Size) {
@@ -95,6 +97,22 @@ pub fn order_is_ignored(group: Group, reordered: Group, state: State) -> Bool {
   }
 
   one == other
+}
+
+// A group waits as long in any order.
+pub proof fn wait_ignores_order(
+  group: Group,
+  reordered: Group,
+  board: Scoreboard,
+  word: u64,
+  now: u64,
+) {
+  require is_permutation(instructions(group.slots), instructions(reordered.slots))
+  require rules.is_set(word, 0), waits.is_all_ready(board, now + 65_535)
+
+  claim board.wait_for(group, word, now) == board.wait_for(reordered, word, now)
+
+  prove have_same_instructions(group.slots, reordered.slots)
 }
 
 // Returns none if the group traps.

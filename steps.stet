@@ -91,7 +91,7 @@ spec fn stalls_as_needed(group: Group, before: Core, after: Core) -> Bool {
     }
 }
 
-// Whether two cores are the same but for their latencies, cycles, stalls and when things are ready.
+// Whether two cores are the same but for how long things take, and have taken.
 internal spec fn differ_only_in_time(a: Core, b: Core) -> Bool {
   identical(a.groups, b.groups)
     and a.guesses == b.guesses
