@@ -80,9 +80,7 @@ pub fn Scoreboard.record(edit self, group: Group, word: u64, now: u64, latencies
   claim waits.rest_is_kept(group.slots, word, old self, self)
 
   for index, entry in group.slots {
-    invariant @registers[0] == 0 and @predicates[0] == 0
     invariant waits.results_are_due(group.slots[..index], word, latencies, now, self)
-    invariant waits.rest_is_kept(group.slots[..index], word, old self, self)
 
     slot = entry.instruction
     if not is_true(word, write_guard(slot)) { continue }

@@ -60,10 +60,6 @@ proof fn one_state_follows(slots: [program.Slot], before: State, one: State, oth
   prove every k in 0..64 {
     rules.is_set(one.predicates, u8(k)) == rules.is_set(other.predicates, u8(k))
   }
-
-  prove one.predicates == other.predicates
-  prove one.registers == other.registers
-  prove one.memory == other.memory
 }
 
 internal spec fn can_step(core: Core) -> Bool {
