@@ -109,8 +109,8 @@ pub fn assemble(source: Str) -> List<u8> fails BadAssembly {
 }
 
 // Checks the whole program, and makes a core that's ready to run its first group. Every register
-// is zero, and every predicate but p0 is false. Addresses count from the start of `memory`, and
-// `penalty` is the cycles that a misprediction costs.
+// is zero, and every predicate but p0 is false. Addresses count from the start of `memory`,
+// `penalty` is the cycles that a misprediction costs, and `latencies` says how long results take.
 pub fn Core.new(
   bytes: [u8],
   take memory: List<u8> = [],
@@ -216,6 +216,8 @@ pub fn Core.run(edit self, max_groups: Size) -> Status fails Trap {
     }
 
     @next_group = next
+
+    // The prover needs the core's claims and the parts of a step one at a time.
     prove @counts.cycles == @counts.groups + @counts.stalls + @penalty * @counts.mispredictions
     prove @counts.stalls == @stalls_by_group.sum()
     prove waits.is_all_ready(@scoreboard, @counts.cycles + waits.longest(@latencies) - 1)

@@ -130,6 +130,11 @@ test "accumulating comparisons only wait for each other across groups" {
   expect timing("cmp.eq.or p1 = r0, 1 ;; cmp.eq.or p1 = r0, 2", slow_comparisons) == (6, [0, 2, 2])
 }
 
+test "the README's slow division costs less if it starts sooner" {
+  expect timing("ld1 r1 = [r0] ;; add r5 = r1, 1 ;; div r4 = r2, r3") == (24, [0, 2, 0, 19])
+  expect timing("ld1 r1 = [r0]; div r4 = r2, r3 ;; add r5 = r1, 1") == (20, [0, 2, 16])
+}
+
 test "a long stall is counted in one go" {
   var core = core_at(Latencies { ..slow, div: 65_535 }, "x: div r2 = r2, 1; br x")
   expect core.run(1_000_000) == :paused
