@@ -1,10 +1,16 @@
 # Notes
 
+## Open question
+- What should `ld8 r1 = [r1], 8` do, which loads into the register that it steps? The ticket doesn't
+  say. It's two writes to one register, so by rule 3 it traps as a conflict if its guard is true, and
+  neither write wins. It assembles and loads, since the ticket doesn't list it among the refusals.
+  Refusing it, as `cmp.eq p1, p1` is refused, would catch the mistake sooner.
+
 ## Rules that must always hold
 1. A load or store with a false guard never touches memory, never traps, and never makes another trap.
 2. Accumulating comparisons in one group give the same predicates in any order.
 3. Two ordinary writes to one register in a group run only if at most one guard is true. Otherwise
-   the group traps, and neither write wins.
+   the group traps, and neither write wins. A step is an ordinary write to its pointer.
 4. A paired comparison leaves its two predicates opposite, and a clearing one leaves both false inside
    an untaken outer condition.
 5. A group happens whole or not at all: after a trap, I see the machine as it was before that group.
@@ -17,6 +23,9 @@
    other counts are the same at any latencies.
 10. No group issues before what it needs is ready, or waits a cycle longer, in whatever order its
     instructions are written.
+11. With a false guard, a stepping load or store changes nothing, not even its pointer.
+12. Every program with no stepping load or store gives the same results and counts as it did before
+    there were any.
 
 ## Other rules that a user would notice
 - The whole program is checked before any of it runs, so a bad instruction is refused even if it's
@@ -24,6 +33,8 @@
 - If a program has several faults, a partial word is reported first and a bad branch target last. The
   others go in the program's order.
 - Writing r0, or naming one predicate other than p0 for both of a comparison's results, is refused.
+  Stepping r0, even by zero, is refused as a write to it.
+- A step of zero is still a write: it conflicts with another, and its pointer takes its latency.
 - Bytes whose last instruction has no stop bit are refused as cut short. Assembly needs no final `;;`.
 - In assembly, a line ends with LF, CR LF or CR, and nothing else ends a comment.
 - A label's bad name is reported ahead of its being inside a group. The reason gives the name and why
@@ -32,8 +43,8 @@
   With a space in it, as in `mov r1 = 1:`, it's refused as a bad instruction.
 - An empty program is valid, and halts in no cycles.
 - A trap names the first slot at fault, and for a conflict or an overlap, the later of the two.
-- A slot that both conflicts and has a bad address or a zero divisor is reported as a conflict. A store
-  that both overlaps another and leaves the memory is reported as a bad address.
+- A slot that both conflicts and has a bad address, an overlap or a zero divisor is reported as a
+  conflict. A store that both overlaps another and leaves the memory is reported as a bad address.
 - The smallest number divided by -1 wraps to itself, and doesn't trap.
 - A `.unc` is a write under either guard, so it conflicts with any other active write to its predicates.
 - An AND and an OR that could pull one predicate opposite ways conflict if both guards are true,
