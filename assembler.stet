@@ -187,12 +187,14 @@ fn parse_instruction(mnemonic: Str, operands: [Str]) -> Instruction fails Mistak
     }
     :load => {
       [target, "=", ..] = operands else fail expected("{mnemonic} r1 = [r2 + 8]")
-      with_address(Instruction { ..base, register: register_named(target) }, operands[2..])
+      (address, step) = cut_step(operands[2..])
+      with_access(Instruction { ..base, register: register_named(target) }, address, step)
     }
     :store => {
-      [.., "=", source] = operands else fail expected("{mnemonic} [r2 + 8] = r1")
-      address = operands[..operands.size - 2]
-      with_address(Instruction { ..base, register: register_named(source) }, address)
+      (plain, step) = cut_step(operands)
+      [.., "=", source] = plain else fail expected("{mnemonic} [r2 + 8] = r1")
+      address = plain[..plain.size - 2]
+      with_access(Instruction { ..base, register: register_named(source) }, address, step)
     }
     :compare => match operands {
       [first, "=", ..] => with_operands(with_pair(base, first, "p0"), operands[2..])
@@ -231,6 +233,39 @@ fn with_pair(base: Instruction, first: Str, second: Str) -> Instruction fails Mi
 fn with_operands(base: Instruction, tokens: [Str]) -> Instruction fails Mistake {
   [left, ",", ..] = tokens else fail expected("r1, r2")
   with_right(Instruction { ..base, left: register_named(left) }, tokens[2..])
+}
+
+// Returns the tokens before the first comma, and those after it if there is one.
+fn cut_step(tokens: [Str]) -> ([Str], [Str]?) {
+  comma = tokens.find(",") else return (tokens, none)
+  (tokens[..comma], tokens[comma + 1..])
+}
+
+fn with_access(base: Instruction, address: [Str], step: [Str]?) -> Instruction fails Mistake {
+  require base.operation.kind is :load | :store and not base.operation.steps
+
+  plain = with_address(base, address)
+  amount = step else return plain
+  if address is not ["[", _, "]"] {
+    fail Mistake { reason: "an address can't have both an offset and a step" }
+  }
+
+  with_right(Instruction { ..plain, operation: stepping_form(base.operation) }, amount)
+}
+
+fn stepping_form(plain: Operation) -> Operation {
+  require plain.kind is :load | :store and not plain.steps
+
+  match plain {
+    :ld1 => :ld1_step
+    :ld2 => :ld2_step
+    :ld4 => :ld4_step
+    :ld8 => :ld8_step
+    :st1 => :st1_step
+    :st2 => :st2_step
+    :st4 => :st4_step
+    else => :st8_step
+  }
 }
 
 fn with_address(base: Instruction, tokens: [Str]) -> Instruction fails Mistake {

@@ -7,6 +7,8 @@ test "each form of instruction has its word" {
   expect words("(p63) cmp.lt.unc p1, p2 = r31, r4") == [0x0000_0004_fc20_7fd2]
   expect words("ld8 r1 = [r2 + 0x10]") == [0x0000_0010_0800_4093]
   expect words("st1 [r2 + r3] = r1") == [0x0000_0003_8800_4098]
+  expect words("ld2 r3 = [r1], 2") == [0x0000_0002_0400_c095]
+  expect words("st8 [r2] = r0, r3") == [0x0000_0003_8800_009f]
   expect words("and r1 = r0, 0; or r1 = r0, 0; halt") == [0x4006, 0x4007, 0xa1]
 }
 
@@ -22,6 +24,8 @@ test "every form of instruction keeps any guard" {
     "div r1 = r2, r3",
     "ld4 r1 = [r2]",
     "st4 [r2] = r1",
+    "ld4 r1 = [r2], 4",
+    "st4 [r2] = r1, 4",
     "cmp.eq.or p1 = r1, 0",
     "br top",
     "halt",
@@ -77,6 +81,22 @@ test "a mistake is reported with its line" {
   expect complaint("mov r1 = é") == "line 1: é isn't a signed 32-bit constant"
   expect complaint("halt\n".repeat(7))
     == "line 7: a group has at most 6 instructions, so end it with ;;"
+}
+
+test "a bad step is reported with its line" {
+  with_offset = "line 1: an address can't have both an offset and a step"
+  expect complaint("ld1 r3 = [r1 + 4], 1") == with_offset
+  expect complaint("st8 [r1 + 0] = r2, 8") == with_offset
+  expect complaint("ld8 r3 = [r1 {each("+ r0", "- 0")}], 0") == with_offset
+  expect complaint("ld1 r3 = [r0], 1") == "line 1: r0 can't be written"
+  expect complaint("halt\nst1 [r0] = r3, 0") == "line 2: r0 can't be written"
+  expect complaint("ld1 r3 = [r1],") == "line 1: expected one register or one constant"
+  expect complaint("st1 [r1] = r3,") == "line 1: expected one register or one constant"
+  expect complaint("ld1 r3 = [r1], 1, 2") == "line 1: expected one register or one constant"
+  expect complaint("st1 [r1], 1 = r3") == "line 1: expected something like `st1 [r2 + 8] = r1`"
+  expect complaint("ld1_step r3 = [r1]") == "line 1: there's no instruction called ld1_step"
+  expect complaint("st1 [r1] = r3, 2147483648")
+    == "line 1: 2147483648 isn't a signed 32-bit constant"
 }
 
 test "a bad name is reported with its reason, ahead of its being inside a group" {

@@ -21,32 +21,41 @@ pub type Predicate = u8 where it < predicate_count
 
 pub type Kind = compute | load | store | compare | branch | halt
 
-pub table Operation | opcode: u8 | kind: Kind {
-  add               | 0x01       | :compute
-  sub               | 0x02       | :compute
-  mul               | 0x03       | :compute
-  div               | 0x04       | :compute
-  rem               | 0x05       | :compute
-  bit_and           | 0x06       | :compute
-  bit_or            | 0x07       | :compute
-  xor               | 0x08       | :compute
-  shl               | 0x09       | :compute
-  shr               | 0x0a       | :compute
-  sar               | 0x0b       | :compute
-  ld1               | 0x10       | :load
-  ld2               | 0x11       | :load
-  ld4               | 0x12       | :load
-  ld8               | 0x13       | :load
-  st1               | 0x18       | :store
-  st2               | 0x19       | :store
-  st4               | 0x1a       | :store
-  st8               | 0x1b       | :store
-  br                | 0x20       | :branch
-  halt              | 0x21       | :halt
-  cmp               | 0x40       | :compare
-  cmp_unc           | 0x50       | :compare
-  cmp_and           | 0x60       | :compare
-  cmp_or            | 0x70       | :compare
+// A load or store that steps has its address in the left operand alone, and adds the right to it.
+pub table Operation | opcode: u8 | kind: Kind | steps: Bool {
+  add               | 0x01       | :compute   | false
+  sub               | 0x02       | :compute   | false
+  mul               | 0x03       | :compute   | false
+  div               | 0x04       | :compute   | false
+  rem               | 0x05       | :compute   | false
+  bit_and           | 0x06       | :compute   | false
+  bit_or            | 0x07       | :compute   | false
+  xor               | 0x08       | :compute   | false
+  shl               | 0x09       | :compute   | false
+  shr               | 0x0a       | :compute   | false
+  sar               | 0x0b       | :compute   | false
+  ld1               | 0x10       | :load      | false
+  ld2               | 0x11       | :load      | false
+  ld4               | 0x12       | :load      | false
+  ld8               | 0x13       | :load      | false
+  ld1_step          | 0x14       | :load      | true
+  ld2_step          | 0x15       | :load      | true
+  ld4_step          | 0x16       | :load      | true
+  ld8_step          | 0x17       | :load      | true
+  st1               | 0x18       | :store     | false
+  st2               | 0x19       | :store     | false
+  st4               | 0x1a       | :store     | false
+  st8               | 0x1b       | :store     | false
+  st1_step          | 0x1c       | :store     | true
+  st2_step          | 0x1d       | :store     | true
+  st4_step          | 0x1e       | :store     | true
+  st8_step          | 0x1f       | :store     | true
+  br                | 0x20       | :branch    | false
+  halt              | 0x21       | :halt      | false
+  cmp               | 0x40       | :compare   | false
+  cmp_unc           | 0x50       | :compare   | false
+  cmp_and           | 0x60       | :compare   | false
+  cmp_or            | 0x70       | :compare   | false
 }
 
 // The order gives each relation its number in the opcode. The last four are unsigned.
@@ -94,6 +103,7 @@ pub fn Instruction.flaw(self) -> Flaw? {
   if not @right_is_register and @right != 0 { return :unused_field }
   if (kind is :halt or @right_is_register) and @constant != 0 { return :unused_field }
   if kind is :compute | :load and @register == 0 { return :writes_r0 }
+  if @operation.steps and @left == 0 { return :writes_r0 }
   if @first == @second and @first != 0 { return :repeated_predicate }
   none
 }

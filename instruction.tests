@@ -34,14 +34,21 @@ test "a word that means nothing is refused" {
   expect decode(0x0010_4040) fails :repeated_predicate
 }
 
+test "r0 can't be stepped, or take a stepping load's value" {
+  opcode = u64(each(0x14..0x18))
+  expect decode(0x4000 | opcode) fails :writes_r0        // ld r1 = [r0], 0
+  expect decode(0x4000 | (opcode + 8)) fails :writes_r0  // st [r0] = r1, 0
+  expect decode(0x0400_0000 | opcode) fails :writes_r0   // ld r0 = [r1], 0
+}
+
 // The bits above the opcode that may be set, one at a time, going by README.md's tables. It's none
 // for an unknown opcode. A register's number has five bits, so only a comparison can use bit 19.
 table usable_bits(opcode: Int) -> u64? {
-  0x01..=0x0b or 0x10..=0x13 or 0x18..=0x1b => 0xffff_ffff_fc07_ff80
-  0x20                                      => 0xffff_ffff_0000_3f80
-  0x21                                      => 0x0000_0000_0000_3f80
+  0x01..=0x0b or 0x10..=0x1f => 0xffff_ffff_fc07_ff80
+  0x20                       => 0xffff_ffff_0000_3f80
+  0x21                       => 0x0000_0000_0000_3f80
   0x40..=0x49 or 0x50..=0x59 or 0x60..=0x69 or 0x70..=0x79 => 0xffff_ffff_ffff_ff80
-  else                                      => none
+  else                       => none
 }
 
 fn is_accepted(word: u64) -> Bool {
@@ -51,7 +58,10 @@ fn is_accepted(word: u64) -> Bool {
 
 test "every opcode accepts just the bits that it uses" {
   opcode = each(0..128)
-  word = u64(opcode) | if opcode <= 0x13 { 0x4000 } else { 0 }  // Those can't write r0.
+  var word = u64(opcode)
+  if opcode <= 0x17 { word |= 0x4000 }                            // Those can't write r0,
+  if opcode is 0x14..=0x17 | 0x1c..=0x1f { word |= 0x0400_0000 }  // and those can't step it.
+
   var accepted = u64(0)
   for place in 7..64 {
     bit = u64(1) << place
@@ -74,7 +84,7 @@ test "every instruction reads back as it was written" (drawn: Instruction, use_r
     if operation.kind is :branch {
       written.constant = drawn.constant
     } else if operation.kind is not :halt {
-      written.left = drawn.left
+      written.left = if operation.steps { max(drawn.left, 1) } else { drawn.left }
       written.right_is_register = use_register
       if use_register { written.right = drawn.right } else { written.constant = drawn.constant }
     }

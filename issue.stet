@@ -30,15 +30,18 @@ pub data Issued { wasted: Size, exit: Exit }
 
 pub type Exit = fall_through | jump(Size) | halt
 
+// A stepping load writes two registers.
+const max_writes = 2 * issue_width
+
 type RegisterWrite { register: Register = 0, value: Int = 0 }
 type Store { access: Access = Access {}, value: Int = 0 }
 
 // Where a group's writes wait. Nothing in it matters from one group to the next, and it's only
 // passed in because clearing a new one for each group is slow.
-pub type Scratch { writes: [RegisterWrite; issue_width], stores: [Store; issue_width] }
+pub type Scratch { writes: [RegisterWrite; max_writes], stores: [Store; issue_width] }
 
 pub fn Scratch.new() -> Scratch {
-  Scratch { writes: [RegisterWrite {}; issue_width], stores: [Store {}; issue_width] }
+  Scratch { writes: [RegisterWrite {}; max_writes], stores: [Store {}; issue_width] }
 }
 
 pub inline fn run_group(edit state: State, group: Group, edit scratch: Scratch) -> Issued
@@ -192,14 +195,22 @@ pub inline fn run_group(edit state: State, group: Group, edit scratch: Scratch) 
       :ld1 | :ld2 | :ld4 | :ld8 => {
         checked_access(state.memory, slot.operation, left +% right, index).load(state.memory)
       }
+      :ld1_step | :ld2_step | :ld4_step | :ld8_step => {
+        writes[write_count] = RegisterWrite { register: slot.left, value: left +% right }
+        write_count += 1
+        checked_access(state.memory, slot.operation, left, index).load(state.memory)
+      }
       :st1 | :st2 | :st4 | :st8 => {
-        access = checked_access(state.memory, slot.operation, left +% right, index)
-        if stores[..store_count].any(store => store.access.overlaps(access)) {
-          fail Fault { slot: index, cause: :overlapping_stores }
-        }
-
-        stores[store_count] = Store { access, value: state.registers[slot.register] }
+        stores[store_count] =
+          checked_store(state, slot, left +% right, stores[..store_count], index)
         store_count += 1
+        continue
+      }
+      :st1_step | :st2_step | :st4_step | :st8_step => {
+        stores[store_count] = checked_store(state, slot, left, stores[..store_count], index)
+        store_count += 1
+        writes[write_count] = RegisterWrite { register: slot.left, value: left +% right }
+        write_count += 1
         continue
       }
       :cmp | :cmp_unc | :cmp_and | :cmp_or => {
@@ -296,6 +307,23 @@ fn checked_access(bytes: [u8], operation: Operation, address: Int, slot: Size) -
 
   memory.access(bytes, address, memory.width_of(operation))
     else fail Fault { slot, cause: :bad_address(address) }
+}
+
+inline fn checked_store(
+  state: State,
+  store: Instruction,
+  address: Int,
+  earlier: [Store],
+  slot: Size,
+) -> Store fails Fault {
+  require store.operation.kind is :store
+
+  access = checked_access(state.memory, store.operation, address, slot)
+  if earlier.any(other => other.access.overlaps(access)) {
+    fail Fault { slot, cause: :overlapping_stores }
+  }
+
+  Store { access, value: state.registers[store.register] }
 }
 
 // The smallest number divided by -1 wraps around, as the other arithmetic does.

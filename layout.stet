@@ -88,7 +88,7 @@ pub spec fn has_flaw(word: u64, flaw: Flaw) -> Bool {
     :unknown_opcode => if opcode >= 0x40 {
       (opcode & 15) > 9
     } else {
-      opcode is not 0x01..=0x0b | 0x10..=0x13 | 0x18..=0x1b | 0x20 | 0x21
+      opcode is not 0x01..=0x0b | 0x10..=0x1f | 0x20 | 0x21
     }
     :unknown_register => opcode < 0x40 and written > 31 or has_bit(word, 31) and (word >> 32) > 31
     :unused_field => match opcode {
@@ -96,7 +96,8 @@ pub spec fn has_flaw(word: u64, flaw: Flaw) -> Bool {
       0x21 => (word >> 14) != 0
       else => opcode < 0x40 and second != 0
     }
-    :writes_r0 => opcode <= 0x13 and written == 0
+    :writes_r0 => opcode <= 0x17 and written == 0
+      or opcode is 0x14..=0x17 | 0x1c..=0x1f and ((word >> 26) & 31) == 0
     :repeated_predicate => opcode >= 0x40 and written == second and written != 0
   }
 }
@@ -151,10 +152,18 @@ spec fn opcode_of(meaning: Instruction) -> Int {
     :ld2 => 0x11
     :ld4 => 0x12
     :ld8 => 0x13
+    :ld1_step => 0x14
+    :ld2_step => 0x15
+    :ld4_step => 0x16
+    :ld8_step => 0x17
     :st1 => 0x18
     :st2 => 0x19
     :st4 => 0x1a
     :st8 => 0x1b
+    :st1_step => 0x1c
+    :st2_step => 0x1d
+    :st4_step => 0x1e
+    :st8_step => 0x1f
     :br => 0x20
     :halt => 0x21
     :cmp => 0x40 + relation

@@ -11,9 +11,9 @@ pub fn width_of(operation: Operation) -> Width {
   require operation.kind is :load | :store
 
   match operation {
-    :ld1 | :st1 => 1
-    :ld2 | :st2 => 2
-    :ld4 | :st4 => 4
+    :ld1 | :st1 | :ld1_step | :st1_step => 1
+    :ld2 | :st2 | :ld2_step | :st2_step => 2
+    :ld4 | :st4 | :ld4_step | :st4_step => 4
     else => 8
   }
 }
