@@ -1,12 +1,13 @@
 // Which instructions can't both take effect in one group. That depends only on the instructions and
 // their guards, so it's worked out once, as the program loads, and costs one AND as a slot runs.
 
-import ./instruction { Instruction, Predicate }
+import ./instruction { Instruction, Predicate, Register }
 import ./predicates { bit }
 import ./rules
 
 // Returns a word with the guard of each earlier instruction that contends with this one. The two
-// conflict if that guard is true when this one writes.
+// conflict if that guard is true when this one writes. A load into the register that it steps is
+// its own rival.
 pub fn rivals_of(later: Instruction, earlier: [Instruction]) -> u64 {
   claim every word: u64 {
     if rules.is_set(word, 0) {
@@ -16,7 +17,7 @@ pub fn rivals_of(later: Instruction, earlier: [Instruction]) -> u64 {
     }
   }
 
-  var rivals = u64(0)
+  var rivals = if contends_with_itself(later) { bit(later.guard) } else { 0 }
   for at, other in earlier {
     invariant every word: u64 {
       if rules.is_set(word, 0) {
@@ -41,11 +42,20 @@ fn contend(a: Instruction, b: Instruction) -> Bool {
   claim result == rules.share_a_target(a, b)
 
   match (a.operation.kind, b.operation.kind) {
-    (:compute | :load, :compute | :load) => a.register == b.register
     (:compare, :compare) => contested_predicates(a, b) != 0
     (:branch | :halt, :branch | :halt) => true
-    else => false
+    else => a.operation.kind is :compute | :load and writes(b, a.register)
+      or a.operation.steps and writes(b, a.left)
   }
+}
+
+fn writes(writer: Instruction, register: Register) -> Bool {
+  writer.operation.kind is :compute | :load and writer.register == register
+    or writer.operation.steps and writer.left == register
+}
+
+fn contends_with_itself(writer: Instruction) -> Bool {
+  writer.operation.steps and writer.operation.kind is :load and writer.register == writer.left
 }
 
 // Two comparisons may share a predicate only if both can only set it, or both can only clear it.

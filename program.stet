@@ -8,7 +8,8 @@ import ./rules
 pub const issue_width = 6
 pub const word_size = 8
 
-// `rivals` has the guards of the earlier slots that this one would conflict with.
+// `rivals` has the guards of the earlier slots that this one would conflict with, and its own if it
+// would write one register twice.
 pub data Slot { instruction: Instruction, rivals: u64 }
 
 // Instructions that issue together, in one cycle.

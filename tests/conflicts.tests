@@ -4,7 +4,7 @@ import ./helpers { core_for, finished }
 // Runs two instructions in one group, in both orders, which have to agree.
 fn conflict(a: Str, b: Str, true_predicates: [Predicate] = []) -> Bool {
   answers = ["{a}; {b}", "{b}; {a}"].map(source => {
-    var core = core_for(source, [], true_predicates)
+    var core = core_for(source, [], true_predicates, memory: [0])
     _ = core.run(1) catch trap {
       expect trap == Trap { group: 0, slot: 1, cause: :conflict }
       return true
@@ -56,4 +56,18 @@ test "a clearing comparison writes even under a false guard" {
   expect conflict("(p9) cmp.eq.unc p1, p2 = r0, 0", "cmp.eq p1 = r0, 0")
   expect conflict("(p9) cmp.eq.unc p1, p2 = r0, 0", "(p8) cmp.eq.unc p2, p3 = r0, 0")
   expect not conflict("(p9) cmp.eq.unc p1, p2 = r0, 0", "(p8) cmp.eq p1 = r0, 0")
+}
+
+test "a step is a write to its pointer, even a step of zero" {
+  stepper = each("ld1 r3 = [r1], 0", "st1 [r1] = r3, 1")
+  other =
+    each("mov r1 = 1", "ld1 r1 = [r0]", "ld1 r1 = [r2], 1", "ld1 r4 = [r1], 1", "st1 [r1] = r4, 0")
+  expect conflict("(p8) {stepper}", "(p9) {other}", [8, 9])
+  expect not conflict("(p8) {stepper}", "(p9) {other}", [each(8, 9)])
+}
+
+test "a stepping load writes its value too, and a stepping store only reads it" {
+  expect conflict("ld1 r3 = [r1], 1", each("mov r3 = 1", "ld1 r3 = [r2], 1"))
+  expect not conflict("st1 [r1] = r3, r4", each("mov r3 = 1", "mov r4 = 1", "ld1 r3 = [r2], 1"))
+  expect not conflict("ld1 r3 = [r1], 1", each("st1 [r1] = r3", "ld1 r4 = [r1]"))
 }
