@@ -11,7 +11,7 @@ import ./waits
 pub type Latency = Int where 1 <= it <= 65_535
 
 // The cycles from when an instruction issues until its result is ready. `div` is for `rem` too, and
-// `other` is for the rest of the arithmetic, including `mov`.
+// `other` is for the rest of the arithmetic, including `mov` and the step of a load or store.
 pub data Latencies {
   load: Latency = 1,
   mul: Latency = 1,
@@ -84,6 +84,7 @@ pub fn Scoreboard.record(edit self, group: Group, word: u64, now: u64, latencies
 
     slot = entry.instruction
     if not is_true(word, write_guard(slot)) { continue }
+    if slot.operation.steps { @registers[slot.left] = now + u64(latencies.other) }
     ready = now + u64(latency_of(slot.operation, latencies))
     match slot.operation.kind {
       :compute | :load => @registers[slot.register] = ready
@@ -98,7 +99,7 @@ pub fn Scoreboard.record(edit self, group: Group, word: u64, now: u64, latencies
 
 fn latency_of(operation: Operation, latencies: Latencies) -> Latency {
   match operation {
-    :ld1 | :ld2 | :ld4 | :ld8 => latencies.load
+    :ld1 | :ld2 | :ld4 | :ld8 | :ld1_step | :ld2_step | :ld4_step | :ld8_step => latencies.load
     :mul => latencies.mul
     :div | :rem => latencies.div
     :cmp | :cmp_unc | :cmp_and | :cmp_or => latencies.compare

@@ -114,3 +114,36 @@ test "a loop that filters bytes spends fewer slots with steps" {
   expect core.register(1) == 16 and core.register(5) == 4
   expect core.counts == Counts { cycles: 52, groups: 36, mispredictions: 2, useful, wasted }
 }
+
+// The cycles, and the stalls of each group and of the end.
+fn timing(source: Str, latencies: Latencies) -> (Int, List<Int>) {
+  core = finished(source, latencies)
+  (core.counts.cycles, core.stalls_by_group)
+}
+
+test "a load needn't wait for the last one's value, only for its pointer" {
+  source = "ld1 r3 = [r1], 1 ;; ld1 r4 = [r1], 1"
+  core = finished(source, Latencies { load: 3 })
+  expect core.register(3) == 5 and core.register(4) == 6 and core.register(1) == 6
+  expect timing(source, Latencies { load: 3 }) == (4, [0, 0, 2])
+  expect timing(source, Latencies { load: 3, other: 2 }) == (5, [0, 1, 2])
+}
+
+test "the pointer and the value each have their own latency, whichever is longer" {
+  width = each(1, 2, 4, 8)
+  (load, other) = each((3, 7), (7, 3))
+  latencies = Latencies { load, other }
+  first = "ld{width} r3 = [r1], {each(0, 1)}"
+  expect timing("{first} ;; cmp.eq p0 = r1, 0", latencies).1[1] == other - 1
+  expect timing("{first} ;; cmp.eq p0 = r3, 0", latencies).1[1] == load - 1
+  expect timing(first, latencies) == (7, [0, 6])
+  expect timing("st{width} [r1] = r2, 0", latencies) == (other, [0, other - 1])
+}
+
+test "it waits for its step, but under a false guard it needs nothing and delays nothing" {
+  latencies = Latencies { load: 3, mul: 9, other: 2 }
+  stepper = each("ld1 r3 = [r1], r5", "st1 [r1] = r2, r5")
+  expect timing("mul r5 = r2, 0 ;; {stepper}", latencies).1[1] == 8
+  expect timing("mul r5 = r2, 0 ;; (p1) {stepper} ;; cmp.eq p0 = r1, r3", latencies)
+    == (9, [0, 0, 0, 6])
+}
