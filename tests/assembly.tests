@@ -39,7 +39,8 @@ fn any_instruction(edit rng: Rng, group_count: Int) -> Piece {
   left = any_register(edit rng, 26)
   right = any_right(edit rng)
   operands = left.bits | right.bits
-  match rng.below(6) {
+  pointer = any_register(edit rng, 26, lowest: 1)
+  match rng.below(8) {
     0 => {
       at = rng.below(arithmetic.size)
       text = "{arithmetic[at]} {written.text} = {left.text}, {right.text}"
@@ -64,6 +65,17 @@ fn any_instruction(edit rng: Rng, group_count: Int) -> Piece {
     4 => {
       target = rng.below(group_count + 1)
       Piece { text: "br group_{target}", bits: 0x20 | (target << 32) }
+    }
+    5 => {
+      at = rng.below(4)
+      text = "ld{1 << at} {written.text} = [{pointer.text}], {right.text}"
+      Piece { text, bits: (0x14 + at) | written.bits | pointer.bits | right.bits }
+    }
+    6 => {
+      at = rng.below(4)
+      stored = any_register(edit rng, 14)
+      text = "st{1 << at} [{pointer.text}] = {stored.text}, {right.text}"
+      Piece { text, bits: (0x1c + at) | stored.bits | pointer.bits | right.bits }
     }
     else => Piece { text: "halt", bits: 0x21 }
   }

@@ -32,7 +32,7 @@ fn any_word(edit rng: Rng, group_count: Int) -> u64 {
 
   operands = guard | (pick(edit rng, registers) << 26) | right
   written = pick(edit rng, registers[1..]) << 14
-  word = match rng.below(12) {
+  word = match rng.below(14) {
     0..=2 => (1 + rng.below(11)) | written | operands
     3 => (0x10 + rng.below(4)) | written | operands
     4 | 5 => (0x18 + rng.below(4)) | (pick(edit rng, registers) << 14) | operands
@@ -40,6 +40,15 @@ fn any_word(edit rng: Rng, group_count: Int) -> u64 {
       0x21 | guard
     } else {
       0x20 | guard | (rng.below(group_count + 1) << 32)
+    }
+    7 | 8 => {
+      access = if rng.chance(0.5) {
+        0x14 | written
+      } else {
+        0x1c | (pick(edit rng, registers) << 14)
+      }
+
+      (access + rng.below(4)) | guard | (pick(edit rng, registers[1..]) << 26) | right
     }
     else => {
       first = pick(edit rng, predicates)

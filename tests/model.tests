@@ -30,6 +30,11 @@ pub data Model {
 
 fn field(word: u64, from: Int, size: Int) -> Int { Int((word >> from) % (u64(1) << size)) }
 
+// The pointer of a stepping load or store.
+fn stepped(word: u64) -> Place? {
+  if field(word, 0, 7) is 0x14..=0x17 | 0x1c..=0x1f { :register(field(word, 26, 5)) } else { none }
+}
+
 fn unsigned(n: Int) -> i128 {
   if n < 0 { i128(n) + (i128(1) << 64) } else { i128(n) }
 }
@@ -48,7 +53,9 @@ pub fn Model.step(edit self) -> Trap? {
   while @pending.any(result => needs.has(result.place)) { @stall() }
   for word in words {
     for place in @places_written(word) {
-      @pending.push(Pending { place, cycles_left: @latency(field(word, 0, 7)) })
+      is_pointer = stepped(word) == place
+      cycles_left = if is_pointer { @latencies.other } else { @latency(field(word, 0, 7)) }
+      @pending.push(Pending { place, cycles_left })
     }
   }
 
@@ -100,23 +107,28 @@ fn Model.places_read(self, word: u64) -> List<Place> {
   if not @predicates[guard] or opcode is 0x20 | 0x21 { return places }
   places.push(:register(field(word, 26, 5)))
   if field(word, 31, 1) == 1 { places.push(:register(field(word, 32, 32))) }
-  if opcode is 0x18..=0x1b { places.push(:register(field(word, 14, 6))) }
+  if opcode is 0x18..=0x1f { places.push(:register(field(word, 14, 6))) }
   places
 }
 
 fn Model.places_written(self, word: u64) -> List<Place> {
   opcode = field(word, 0, 7)
   if not @predicates[field(word, 8, 6)] and opcode / 16 != 5 { return [] }
-  if opcode <= 0x13 { return [:register(field(word, 14, 6))] }
-  if opcode < 0x40 { return [] }
-  [field(word, 14, 6), field(word, 20, 6)].filter(n => n != 0).map(n => Place.predicate(n))
+  if opcode >= 0x40 {
+    return [field(word, 14, 6), field(word, 20, 6)].filter(n => n != 0).map(n => Place.predicate(n))
+  }
+
+  var places = List<Place>()
+  if opcode <= 0x17 { places.push(:register(field(word, 14, 6))) }
+  if stepped(word) is some(pointer) { places.push(pointer) }
+  places
 }
 
 fn Model.latency(self, opcode: Int) -> Int {
   match opcode {
     0x03 => @latencies.mul
     0x04 | 0x05 => @latencies.div
-    0x10..=0x13 => @latencies.load
+    0x10..=0x17 => @latencies.load
     0x40..=0x7f => @latencies.compare
     else => @latencies.other
   }
@@ -132,8 +144,14 @@ fn Model.add_writes(self, word: u64, edit writes: List<Write>) fails Refusal {
   operand = field(word, 32, 32)
   right = if field(word, 31, 1) == 1 { @registers[operand] } else { Int(i32.wrap(operand)) }
 
+  var offset = right
+  if stepped(word) is some(pointer) {
+    add(edit writes, Write { place: pointer, value: Int.wrap(i128(left) + right) })
+    offset = 0
+  }
+
   match opcode {
-    0x01..=0x13 => {
+    0x01..=0x17 => {
       // A conflict is reported before anything else that's wrong with its slot.
       place = Place.register(target)
       if writes.any(write => write.place == place) { fail Refusal { cause: :conflict } }
@@ -141,15 +159,15 @@ fn Model.add_writes(self, word: u64, edit writes: List<Write>) fails Refusal {
         arithmetic(opcode, left, right)
       } else {
         var sum = i128(0)
-        for at in reverse @addresses(opcode, left, right) { sum = sum * 256 + @memory[at] }
+        for at in reverse @addresses(opcode, left, offset) { sum = sum * 256 + @memory[at] }
         Int.wrap(sum)
       }
 
       add(edit writes, Write { place, value })
     }
-    0x18..=0x1b => {
+    0x18..=0x1f => {
       var rest = unsigned(@registers[target])
-      for at in @addresses(opcode, left, right) {
+      for at in @addresses(opcode, left, offset) {
         add(edit writes, Write { place: :byte(at), value: Int(rest % 256) })
         rest /= 256
       }
@@ -185,8 +203,8 @@ fn add(edit writes: List<Write>, write: Write) fails Refusal {
   writes.push(write)
 }
 
-fn Model.addresses(self, opcode: Int, left: Int, right: Int) -> List<Int> fails Refusal {
-  start = Int.wrap(i128(left) + right)
+fn Model.addresses(self, opcode: Int, left: Int, offset: Int) -> List<Int> fails Refusal {
+  start = Int.wrap(i128(left) + offset)
   width = 2.pow(opcode % 4)
   if start < 0 or i128(start) + width > @memory.size { fail Refusal { cause: :bad_address(start) } }
   List.filled_by(width, n => start + n)
