@@ -84,15 +84,18 @@ pub fn Scoreboard.record(edit self, group: Group, word: u64, now: u64, latencies
 
     slot = entry.instruction
     if not is_true(word, write_guard(slot)) { continue }
-    if slot.operation.steps { @registers[slot.left] = now + u64(latencies.other) }
     ready = now + u64(latency_of(slot.operation, latencies))
     match slot.operation.kind {
-      :compute | :load => @registers[slot.register] = ready
+      :compute => @registers[slot.register] = ready
+      :load | :store => {
+        if slot.operation.kind is :load { @registers[slot.register] = ready }
+        if slot.operation.steps { @registers[slot.left] = now + u64(latencies.other) }
+      }
       :compare => {
         if slot.first != 0 { @predicates[slot.first] = ready }
         if slot.second != 0 { @predicates[slot.second] = ready }
       }
-      :store | :branch | :halt => {}
+      :branch | :halt => {}
     }
   }
 }
