@@ -11,13 +11,14 @@ import ./rules
 pub fn rivals_of(later: Instruction, earlier: [Instruction]) -> u64 {
   claim every word: u64 {
     if rules.is_set(word, 0) {
-      ((result & word) != 0) == any other in earlier {
-        rules.share_a_target(other, later) and rules.is_active(other, word)
-      }
+      ((result & word) != 0)
+        == (rules.writes_twice(later, word) or any other in earlier {
+          rules.share_a_target(other, later) and rules.is_active(other, word)
+        })
     }
   }
 
-  var rivals = if contends_with_itself(later) { bit(later.guard) } else { 0 }
+  var rivals = u64(0)
   for at, other in earlier {
     invariant every word: u64 {
       if rules.is_set(word, 0) {
@@ -30,6 +31,7 @@ pub fn rivals_of(later: Instruction, earlier: [Instruction]) -> u64 {
     if contend(other, later) { rivals |= bit(write_guard(other)) }
   }
 
+  if contends_with_itself(later) { rivals |= bit(later.guard) }
   rivals
 }
 

@@ -55,10 +55,10 @@ pub inline fn run_group(edit state: State, group: Group, edit scratch: Scratch) 
   claim succeeds == rules.can_run(group.slots, before)
   claim if fails Fault { slot: at, cause } { rules.is_first_fault(group.slots, before, at, cause) }
 
-  // A group never runs if two of its slots conflict, and a conflict is only reported if they do.
+  // A group never runs if two of its writes conflict, and a conflict is only reported if they do.
   claim if succeeds { rules.is_free_of_conflicts(group.slots, before.predicates) }
   claim if fails Fault { slot: at, cause: :conflict } {
-    any earlier in 0..at {
+    rules.writes_twice(group.slots[at].instruction, before.predicates) or any earlier in 0..at {
       rules.conflict(
         group.slots[earlier].instruction,
         group.slots[at].instruction,
@@ -75,13 +75,14 @@ pub inline fn run_group(edit state: State, group: Group, edit scratch: Scratch) 
     }
   }
 
-  // No register is ever written twice.
+  // No register is ever written by two slots.
   claim if succeeds {
     every later, slot in group.slots {
       every earlier in 0..later {
-        register = slot.instruction.register
-        not (rules.writes_register(slot.instruction, before, register)
-          and rules.writes_register(group.slots[earlier].instruction, before, register))
+        every register in 0..register_count {
+          not (rules.writes_register(slot.instruction, before, register)
+            and rules.writes_register(group.slots[earlier].instruction, before, register))
+        }
       }
     }
   }
@@ -152,6 +153,12 @@ pub inline fn run_group(edit state: State, group: Group, edit scratch: Scratch) 
     invariant every slot in group.slots[..index] {
       if rules.writes_register(slot.instruction, before, slot.instruction.register) {
         any write in writes[..write_count] { write.register == slot.instruction.register }
+      }
+    }
+
+    invariant every slot in group.slots[..index] {
+      if rules.writes_register(slot.instruction, before, slot.instruction.left) {
+        any write in writes[..write_count] { write.register == slot.instruction.left }
       }
     }
 
@@ -285,7 +292,9 @@ spec fn are_apart(stores: [Store]) -> Bool {
 }
 
 spec fn is_write_of(write: RegisterWrite, slot: Instruction, state: State) -> Bool {
-  rules.writes_register(slot, state, write.register) and rules.result_of(slot, state) == write.value
+  rules.is_enabled(slot, state)
+    and (rules.has_result_in(slot, write.register) and rules.result_of(slot, state) == write.value
+      or rules.steps_register(slot, write.register) and rules.sum_of(slot, state) == write.value)
 }
 
 spec fn is_store_of(store: Store, slot: Instruction, state: State) -> Bool {

@@ -18,10 +18,11 @@ pub type Group { pub readonly slots: List<Slot> } where 1 <= slots.size <= issue
   claim every at, slot in @slots {
     every word: u64 {
       if rules.is_set(word, 0) {
-        ((slot.rivals & word) != 0) == any earlier in 0..at {
-          rules.share_a_target(@slots[earlier].instruction, slot.instruction)
-            and rules.is_active(@slots[earlier].instruction, word)
-        }
+        ((slot.rivals & word) != 0)
+          == (rules.writes_twice(slot.instruction, word) or any earlier in 0..at {
+            rules.share_a_target(@slots[earlier].instruction, slot.instruction)
+              and rules.is_active(@slots[earlier].instruction, word)
+          })
       }
     }
   }

@@ -17,16 +17,26 @@ pub spec fn right_of(slot: Instruction, state: State) -> Int {
   Int.wrap(state.registers[slot.right] + Int(slot.constant))
 }
 
-pub spec fn address_of(slot: Instruction, state: State) -> Int {
+pub spec fn sum_of(slot: Instruction, state: State) -> Int {
   Int.wrap(left_of(slot, state) + right_of(slot, state))
+}
+
+// Whether this is a load or a store that steps its pointer, which is its left operand.
+pub spec fn steps(slot: Instruction) -> Bool {
+  slot.operation is :ld1_step | :ld2_step | :ld4_step | :ld8_step
+    or slot.operation is :st1_step | :st2_step | :st4_step | :st8_step
+}
+
+pub spec fn address_of(slot: Instruction, state: State) -> Int {
+  if steps(slot) { left_of(slot, state) } else { sum_of(slot, state) }
 }
 
 pub spec fn access_size(slot: Instruction) -> Int {
   match slot.operation {
-    :ld1 | :st1 => 1
-    :ld2 | :st2 => 2
-    :ld4 | :st4 => 4
-    :ld8 | :st8 => 8
+    :ld1 | :st1 | :ld1_step | :st1_step => 1
+    :ld2 | :st2 | :ld2_step | :st2_step => 2
+    :ld4 | :st4 | :ld4_step | :st4_step => 4
+    :ld8 | :st8 | :ld8_step | :st8_step => 8
     else => 0
   }
 }
@@ -70,9 +80,21 @@ pub spec fn is_free_of_overlaps(slots: [Slot], state: State) -> Bool {
   }
 }
 
-// Whether this is arithmetic or a load, with a true guard, whose result goes to the register.
+// Whether this is arithmetic or a load whose result goes to the register.
+pub spec fn has_result_in(slot: Instruction, register: Int) -> Bool {
+  slot.operation.kind is :compute | :load and slot.register == register
+}
+
+pub spec fn steps_register(slot: Instruction, register: Int) -> Bool {
+  steps(slot) and slot.left == register
+}
+
+spec fn can_write(slot: Instruction, register: Int) -> Bool {
+  has_result_in(slot, register) or steps_register(slot, register)
+}
+
 pub spec fn writes_register(slot: Instruction, state: State, register: Int) -> Bool {
-  is_enabled(slot, state) and slot.operation.kind is :compute | :load and slot.register == register
+  is_enabled(slot, state) and can_write(slot, register)
 }
 
 // What arithmetic or a load gives its register. It's none if the slot can't produce a value.
@@ -92,7 +114,7 @@ pub spec fn result_of(slot: Instruction, state: State) -> Int? {
     :shl => Int.wrap(left << places)
     :shr => Int.wrap(unsigned(left) >> places)
     :sar => left >> places
-    :ld1 | :ld2 | :ld4 | :ld8 if is_inside_memory(slot, state) => {
+    _ if slot.operation.kind is :load and is_inside_memory(slot, state) => {
       start = address_of(slot, state)
       Int.wrap(little_endian(state.memory[start..start + access_size(slot)]))
     }
@@ -105,12 +127,18 @@ pub spec fn conflict(a: Instruction, b: Instruction, word: u64) -> Bool {
   is_active(a, word) and is_active(b, word) and share_a_target(a, b)
 }
 
+// Whether this is a load with a true guard, into the register that it steps.
+pub spec fn writes_twice(slot: Instruction, word: u64) -> Bool {
+  is_set(word, slot.guard) and steps(slot) and has_result_in(slot, slot.left)
+}
+
 pub spec fn is_free_of_conflicts(slots: [Slot], word: u64) -> Bool {
-  every later, slot in slots {
-    every earlier in 0..later {
-      not conflict(slots[earlier].instruction, slot.instruction, word)
+  (every slot in slots { not writes_twice(slot.instruction, word) })
+    and every later, slot in slots {
+      every earlier in 0..later {
+        not conflict(slots[earlier].instruction, slot.instruction, word)
+      }
     }
-  }
 }
 
 // A clearing comparison writes whatever its guard is.
@@ -120,10 +148,10 @@ pub spec fn is_active(slot: Instruction, word: u64) -> Bool {
 
 pub spec fn share_a_target(a: Instruction, b: Instruction) -> Bool {
   match a.operation.kind {
-    :compute | :load => b.operation.kind is :compute | :load and a.register == b.register
+    :compute | :load | :store => can_write(a, a.register) and can_write(b, a.register)
+      or can_write(a, a.left) and can_write(b, a.left)
     :compare => pull_apart(a, b, a.first) or pull_apart(a, b, a.second)
     :branch | :halt => b.operation.kind is :branch | :halt
-    :store => false
   }
 }
 
@@ -207,16 +235,22 @@ pub spec fn predicates_are_right(slots: [Slot], before: State, after: State) -> 
   }
 }
 
-// Each write with a true guard has landed, and no other register has changed.
+// Each result and step with a true guard has landed, and no other register has changed.
 pub spec fn registers_are_right(slots: [Slot], before: State, after: State) -> Bool {
   has_landed = every slot in slots {
     register = slot.instruction.register
-    if writes_register(slot.instruction, before, register) {
+    if is_enabled(slot.instruction, before) and has_result_in(slot.instruction, register) {
       result_of(slot.instruction, before) == after.registers[register]
     }
   }
 
-  has_landed and every register in 0..register_count {
+  has_stepped = every slot in slots {
+    if is_enabled(slot.instruction, before) and steps(slot.instruction) {
+      sum_of(slot.instruction, before) == after.registers[slot.instruction.left]
+    }
+  }
+
+  has_landed and has_stepped and every register in 0..register_count {
     after.registers[register] == before.registers[register]
       or any slot in slots { writes_register(slot.instruction, before, register) }
   }
@@ -288,7 +322,7 @@ pub spec fn can_run(slots: [Slot], state: State) -> Bool {
 // that's only part of the reason.
 pub spec fn deserves(slot: Instruction, state: State, cause: Cause) -> Bool {
   match cause {
-    :conflict => slot.operation.kind is not :store
+    :conflict => slot.operation.kind is not :store or steps(slot)
     :overlapping_stores => slot.operation.kind is :store
     :divide_by_zero => slot.operation is :div | :rem and right_of(slot, state) == 0
     :bad_address(address) => slot.operation.kind is :load | :store
@@ -301,13 +335,13 @@ pub spec fn deserves(slot: Instruction, state: State, cause: Cause) -> Bool {
 // two, a conflict comes first, and an overlap last.
 pub spec fn is_first_fault(slots: [Slot], state: State, at: Size, cause: Cause) -> Bool {
   slot = slots.get(at)?.instruction else return false
-  is_in_conflict = any earlier in 0..at {
-    conflict(slots[earlier].instruction, slot, state.predicates)
-  }
+  is_in_conflict = writes_twice(slot, state.predicates)
+    or any earlier in 0..at { conflict(slots[earlier].instruction, slot, state.predicates) }
 
   can_run(slots[..at], state) and deserves(slot, state, cause) and match cause {
     :conflict => is_in_conflict
     :overlapping_stores => is_inside_memory(slot, state)
+      and not is_in_conflict
       and any earlier in 0..at { overlap(slots[earlier].instruction, slot, state) }
     :divide_by_zero | :bad_address(_) => is_enabled(slot, state) and not is_in_conflict
   }

@@ -16,8 +16,7 @@ spec fn reads_register(slot: Instruction, word: u64, register: Register) -> Bool
 
 pub spec fn writes_register(slot: Instruction, word: u64, register: Register) -> Bool {
   rules.is_set(word, slot.guard)
-    and slot.operation.kind is :compute | :load
-    and register == slot.register
+    and (rules.has_result_in(slot, register) or rules.steps_register(slot, register))
 }
 
 // What the comparison's test finds doesn't matter.
@@ -86,8 +85,8 @@ pub spec fn longest(latencies: Latencies) -> Int {
   )
 }
 
-// Whether each result of a group that issued in that cycle is ready its latency later. No group
-// can issue before the next cycle, so an earlier time is as good as that one.
+// Whether each result and stepped pointer of a group that issued in that cycle is ready its latency
+// later. No group can issue before the next cycle, so an earlier time is as good as that one.
 pub spec fn results_are_due(
   slots: [Slot],
   word: u64,
@@ -95,11 +94,13 @@ pub spec fn results_are_due(
   issued: Int,
   board: Scoreboard,
 ) -> Bool {
+  step_due = issued + latencies.other
   every slot in slots {
     due = issued + latency_of(slot.instruction, latencies)
     (every register: Register {
       if writes_register(slot.instruction, word, register) {
-        max(Int(board.registers[register]), issued + 1) == due
+        max(Int(board.registers[register]), issued + 1)
+          == if rules.steps_register(slot.instruction, register) { step_due } else { due }
       }
     })
       and every predicate: Predicate {
