@@ -4,7 +4,8 @@
 - What should `ld8 r1 = [r1], 8` do, which loads into the register that it steps? The ticket doesn't
   say. It's two writes to one register, so by rule 3 it traps as a conflict if its guard is true, and
   neither write wins. It assembles and loads, since the ticket doesn't list it among the refusals.
-  Refusing it, as `cmp.eq p1, p1` is refused, would catch the mistake sooner.
+  Refusing it, as `cmp.eq p1, p1` is refused, would catch the mistake sooner. The trap names the
+  right slot, but has a conflict's usual message, which speaks of "an earlier slot".
 
 ## Rules that must always hold
 1. A load or store with a false guard never touches memory, never traps, and never makes another trap.
