@@ -99,6 +99,14 @@ test "a bad step is reported with its line" {
     == "line 1: 2147483648 isn't a signed 32-bit constant"
 }
 
+test "a load into the register that it steps is refused, whatever its guard and its step" {
+  reason = "a load can't write the register that it steps"
+  load = "{each("", "(p1) ")}ld{each(1, 2, 4, 8)} r1 = [r1], {each("8", "0", "-1", "r1", "r2")}"
+  expect complaint(load) == "line 1: {reason}"
+  expect complaint("mov r5 = 1; {load}") == "line 1: {reason}"
+  expect complaint("halt ;;\nld2 r7 = [r7], r2") == "line 2: {reason}"
+}
+
 test "a bad name is reported with its reason, ahead of its being inside a group" {
   (name, why) = each(
     ("halt", "it's an instruction by itself, which is written `halt;`"),

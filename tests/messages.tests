@@ -14,6 +14,15 @@ test "a refused program says where and why" {
     == "instruction 6: a group has at most 6 instructions"
 }
 
+test "the bytes of a load into the register that it steps are refused" {
+  reason = "a load can't write the register that it steps"
+  mov = u64(0x0000_0001_0001_4001).le_bytes()      // mov r5 = 1
+  load = u64(0x0000_0008_0400_4097).le_bytes()     // ld8 r1 = [r1], 8
+  guarded = u64(0x0000_0000_0400_4194).le_bytes()  // (p1) ld1 r1 = [r1], 0
+  expect refusal(concat([mov, load])) == "instruction 1: {reason}"
+  expect refusal(guarded) == "instruction 0: {reason}"
+}
+
 fn trap(source: Str) -> Text {
   var core = core_for(source, memory: [0])
   _ = core.run(9) catch trapped { return "{trapped}" }

@@ -78,6 +78,21 @@ test "a load into the register that it steps is a conflict, unless its guard is 
   expect core.run(1) == :halted and core.register(1) == 4 and core.counts.wasted == 1
 }
 
+test "a pointer can be loaded without a step, be its own step, or be stored" {
+  expect finished("ld1 r1 = [r1]").register(1) == 5
+
+  doubled = finished("ld1 r3 = [r1], r1")
+  expect doubled.register(3) == 5 and doubled.register(1) == 8
+
+  stored = finished("st1 [r1] = r1, 8")
+  expect stored.memory()[4] == 4 and stored.register(1) == 12
+}
+
+test "a step conflicts with another slot's write to its pointer" {
+  var core = core_for("ld1 r3 = [r1], 1; mov r1 = 0")
+  expect core.run(1) fails Trap { group: 0, slot: 1, cause: :conflict }
+}
+
 test "a conflict is reported ahead of a bad address or an overlap" {
   var core = core_for(
     each(
