@@ -58,7 +58,7 @@ pub inline fn run_group(edit state: State, group: Group, edit scratch: Scratch) 
   // A group never runs if two of its writes conflict, and a conflict is only reported if they do.
   claim if succeeds { rules.is_free_of_conflicts(group.slots, before.predicates) }
   claim if fails Fault { slot: at, cause: :conflict } {
-    rules.writes_twice(group.slots[at].instruction, before.predicates) or any earlier in 0..at {
+    any earlier in 0..at {
       rules.conflict(
         group.slots[earlier].instruction,
         group.slots[at].instruction,

@@ -335,8 +335,9 @@ pub spec fn deserves(slot: Instruction, state: State, cause: Cause) -> Bool {
 // two, a conflict comes first, and an overlap last.
 pub spec fn is_first_fault(slots: [Slot], state: State, at: Size, cause: Cause) -> Bool {
   slot = slots.get(at)?.instruction else return false
-  is_in_conflict = writes_twice(slot, state.predicates)
-    or any earlier in 0..at { conflict(slots[earlier].instruction, slot, state.predicates) }
+  is_in_conflict = any earlier in 0..at {
+    conflict(slots[earlier].instruction, slot, state.predicates)
+  }
 
   can_run(slots[..at], state) and deserves(slot, state, cause) and match cause {
     :conflict => is_in_conflict
