@@ -1,12 +1,5 @@
 # Notes
 
-## Open question
-- What should `ld8 r1 = [r1], 8` do, which loads into the register that it steps? The ticket doesn't
-  say. It's two writes to one register, so by rule 3 it traps as a conflict if its guard is true, and
-  neither write wins. It assembles and loads, since the ticket doesn't list it among the refusals.
-  Refusing it, as `cmp.eq p1, p1` is refused, would catch the mistake sooner. The trap names the
-  right slot, but has a conflict's usual message, which speaks of "an earlier slot".
-
 ## Rules that must always hold
 1. A load or store with a false guard never touches memory, never traps, and never makes another trap.
 2. Accumulating comparisons in one group give the same predicates in any order.
@@ -27,6 +20,8 @@
 11. With a false guard, a stepping load or store changes nothing, not even its pointer.
 12. Every program with no stepping load or store gives the same results and counts as it did before
     there were any.
+13. When a trap blames an earlier slot, there's an earlier slot in that group that it really clashes
+    with.
 
 ## Other rules that a user would notice
 - The whole program is checked before any of it runs, so a bad instruction is refused even if it's
@@ -34,7 +29,7 @@
 - If a program has several faults, a partial word is reported first and a bad branch target last. The
   others go in the program's order.
 - Writing r0, or naming one predicate other than p0 for both of a comparison's results, is refused.
-  Stepping r0, even by zero, is refused as a write to it.
+  Stepping r0, even by zero, is refused as a write to it, even in `ld8 r0 = [r0], 8`.
 - A step of zero is still a write: it conflicts with another, and its pointer takes its latency.
 - Bytes whose last instruction has no stop bit are refused as cut short. Assembly needs no final `;;`.
 - In assembly, a line ends with LF, CR LF or CR, and nothing else ends a comment.

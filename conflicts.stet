@@ -6,15 +6,13 @@ import ./predicates { bit }
 import ./rules
 
 // Returns a word with the guard of each earlier instruction that contends with this one. The two
-// conflict if that guard is true when this one writes. A load into the register that it steps is
-// its own rival.
+// conflict if that guard is true when this one writes.
 pub fn rivals_of(later: Instruction, earlier: [Instruction]) -> u64 {
   claim every word: u64 {
     if rules.is_set(word, 0) {
-      ((result & word) != 0)
-        == (rules.writes_twice(later, word) or any other in earlier {
-          rules.share_a_target(other, later) and rules.is_active(other, word)
-        })
+      ((result & word) != 0) == any other in earlier {
+        rules.share_a_target(other, later) and rules.is_active(other, word)
+      }
     }
   }
 
@@ -31,7 +29,6 @@ pub fn rivals_of(later: Instruction, earlier: [Instruction]) -> u64 {
     if contend(other, later) { rivals |= bit(write_guard(other)) }
   }
 
-  if contends_with_itself(later) { rivals |= bit(later.guard) }
   rivals
 }
 
@@ -54,10 +51,6 @@ fn contend(a: Instruction, b: Instruction) -> Bool {
 fn writes(writer: Instruction, register: Register) -> Bool {
   writer.operation.kind is :compute | :load and writer.register == register
     or writer.operation.steps and writer.left == register
-}
-
-fn contends_with_itself(writer: Instruction) -> Bool {
-  writer.operation.steps and writer.operation.kind is :load and writer.register == writer.left
 }
 
 // Two comparisons may share a predicate only if both can only set it, or both can only clear it.

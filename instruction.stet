@@ -86,6 +86,7 @@ pub table Flaw       | description: Str {
   unused_field       | "a field that it doesn't use isn't zero"
   writes_r0          | "r0 can't be written"
   repeated_predicate | "a comparison can't write one predicate twice"
+  loads_its_pointer  | "a load can't write the register that it steps"
 }
 
 // Says why the core can't run this instruction, if it can't.
@@ -104,6 +105,7 @@ pub fn Instruction.flaw(self) -> Flaw? {
   if (kind is :halt or @right_is_register) and @constant != 0 { return :unused_field }
   if kind is :compute | :load and @register == 0 { return :writes_r0 }
   if @operation.steps and @left == 0 { return :writes_r0 }
+  if @operation.steps and kind is :load and @register == @left { return :loads_its_pointer }
   if @first == @second and @first != 0 { return :repeated_predicate }
   none
 }

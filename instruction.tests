@@ -41,6 +41,20 @@ test "r0 can't be stepped, or take a stepping load's value" {
   expect decode(0x0400_0000 | opcode) fails :writes_r0   // ld r0 = [r1], 0
 }
 
+test "of the loads and stores, only a stepping load can't name its pointer twice" {
+  opcode = each(0x10..0x20)
+  for register in 1..32 {
+    for pointer in 1..32 {
+      word = u64(opcode | (register << 14) | (pointer << 26))
+      if opcode is 0x14..=0x17 and register == pointer {
+        expect decode(word) fails :loads_its_pointer
+      } else {
+        expect decode(word) succeeds
+      }
+    }
+  }
+}
+
 // The bits above the opcode that may be set, one at a time, going by README.md's tables. It's none
 // for an unknown opcode. A register's number has five bits, so only a comparison can use bit 19.
 table usable_bits(opcode: Int) -> u64? {
@@ -60,7 +74,7 @@ test "every opcode accepts just the bits that it uses" {
   opcode = each(0..128)
   var word = u64(opcode)
   if opcode <= 0x17 { word |= 0x4000 }                            // Those can't write r0,
-  if opcode is 0x14..=0x17 | 0x1c..=0x1f { word |= 0x0400_0000 }  // and those can't step it.
+  if opcode is 0x14..=0x17 | 0x1c..=0x1f { word |= 0x0800_0000 }  // and those can't step it.
 
   var accepted = u64(0)
   for place in 7..64 {
@@ -87,6 +101,11 @@ test "every instruction reads back as it was written" (drawn: Instruction, use_r
       written.left = if operation.steps { max(drawn.left, 1) } else { drawn.left }
       written.right_is_register = use_register
       if use_register { written.right = drawn.right } else { written.constant = drawn.constant }
+    }
+
+    if operation.steps and operation.kind is :load and written.register == written.left {
+      expect written.flaw() == :loads_its_pointer
+      written.left = written.left % 31 + 1
     }
 
     expect decode(written.encode()) == written

@@ -74,7 +74,8 @@ pub spec fn is_instruction(word: u64) -> Bool {
     or has_flaw(word, :unknown_register)
     or has_flaw(word, :unused_field)
     or has_flaw(word, :writes_r0)
-    or has_flaw(word, :repeated_predicate))
+    or has_flaw(word, :repeated_predicate)
+    or has_flaw(word, :loads_its_pointer))
 }
 
 // A word may have several.
@@ -99,6 +100,7 @@ pub spec fn has_flaw(word: u64, flaw: Flaw) -> Bool {
     :writes_r0 => opcode <= 0x17 and written == 0
       or opcode is 0x14..=0x17 | 0x1c..=0x1f and ((word >> 26) & 31) == 0
     :repeated_predicate => opcode >= 0x40 and written == second and written != 0
+    :loads_its_pointer => opcode is 0x14..=0x17 and written == ((word >> 26) & 31)
   }
 }
 

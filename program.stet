@@ -8,8 +8,7 @@ import ./rules
 pub const issue_width = 6
 pub const word_size = 8
 
-// `rivals` has the guards of the earlier slots that this one would conflict with, and its own if it
-// would write one register twice.
+// `rivals` has the guards of the earlier slots that this one would conflict with.
 pub data Slot { instruction: Instruction, rivals: u64 }
 
 // Instructions that issue together, in one cycle.
@@ -18,11 +17,10 @@ pub type Group { pub readonly slots: List<Slot> } where 1 <= slots.size <= issue
   claim every at, slot in @slots {
     every word: u64 {
       if rules.is_set(word, 0) {
-        ((slot.rivals & word) != 0)
-          == (rules.writes_twice(slot.instruction, word) or any earlier in 0..at {
-            rules.share_a_target(@slots[earlier].instruction, slot.instruction)
-              and rules.is_active(@slots[earlier].instruction, word)
-          })
+        ((slot.rivals & word) != 0) == any earlier in 0..at {
+          rules.share_a_target(@slots[earlier].instruction, slot.instruction)
+            and rules.is_active(@slots[earlier].instruction, word)
+        }
       }
     }
   }

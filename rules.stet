@@ -127,18 +127,12 @@ pub spec fn conflict(a: Instruction, b: Instruction, word: u64) -> Bool {
   is_active(a, word) and is_active(b, word) and share_a_target(a, b)
 }
 
-// Whether this is a load with a true guard, into the register that it steps.
-pub spec fn writes_twice(slot: Instruction, word: u64) -> Bool {
-  is_set(word, slot.guard) and steps(slot) and has_result_in(slot, slot.left)
-}
-
 pub spec fn is_free_of_conflicts(slots: [Slot], word: u64) -> Bool {
-  (every slot in slots { not writes_twice(slot.instruction, word) })
-    and every later, slot in slots {
-      every earlier in 0..later {
-        not conflict(slots[earlier].instruction, slot.instruction, word)
-      }
+  every later, slot in slots {
+    every earlier in 0..later {
+      not conflict(slots[earlier].instruction, slot.instruction, word)
     }
+  }
 }
 
 // A clearing comparison writes whatever its guard is.

@@ -68,8 +68,10 @@ fn any_instruction(edit rng: Rng, group_count: Int) -> Piece {
     }
     5 => {
       at = rng.below(4)
-      text = "ld{1 << at} {written.text} = [{pointer.text}], {right.text}"
-      Piece { text, bits: (0x14 + at) | written.bits | pointer.bits | right.bits }
+      var loaded = written
+      while loaded.text == pointer.text { loaded = any_register(edit rng, 14, lowest: 1) }
+      text = "ld{1 << at} {loaded.text} = [{pointer.text}], {right.text}"
+      Piece { text, bits: (0x14 + at) | loaded.bits | pointer.bits | right.bits }
     }
     6 => {
       at = rng.below(4)

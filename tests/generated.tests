@@ -42,13 +42,14 @@ fn any_word(edit rng: Rng, group_count: Int) -> u64 {
       0x20 | guard | (rng.below(group_count + 1) << 32)
     }
     7 | 8 => {
+      pointer = pick(edit rng, registers[1..])
       access = if rng.chance(0.5) {
-        0x14 | written
+        0x14 | (pick(edit rng, registers[1..].filter(other => other != pointer)) << 14)
       } else {
         0x1c | (pick(edit rng, registers) << 14)
       }
 
-      (access + rng.below(4)) | guard | (pick(edit rng, registers[1..]) << 26) | right
+      (access + rng.below(4)) | guard | (pointer << 26) | right
     }
     else => {
       first = pick(edit rng, predicates)

@@ -68,16 +68,6 @@ test "the rest of the group sees the old pointer, and a later trap keeps it" {
   expect core.register(1) == 4 and core.memory() == one_to_sixteen
 }
 
-test "a load into the register that it steps is a conflict, unless its guard is false" {
-  var core = core_for("mov r5 = 1; (p1) ld{each(1, 2, 4, 8)} r1 = [r1], {each(0, 1)}")
-  core.set_predicate(1, true)
-  expect core.run(1) fails Trap { group: 0, slot: 1, cause: :conflict }
-  expect registers_of(core) == registers_of(core_for(""))
-
-  core.set_predicate(1, false)
-  expect core.run(1) == :halted and core.register(1) == 4 and core.counts.wasted == 1
-}
-
 test "a pointer can be loaded without a step, be its own step, or be stored" {
   expect finished("ld1 r1 = [r1]").register(1) == 5
 
@@ -97,7 +87,7 @@ test "a conflict is reported ahead of a bad address or an overlap" {
   var core = core_for(
     each(
       "mov r2 = 0; st1 [r2] = r3, 1",
-      "mov r5 = 0; ld1 r2 = [r2], 1",
+      "mov r2 = 0; ld1 r3 = [r2], 1",
       "st1 [r1] = r2, 1; st1 [r1] = r2, 1",
     )
   )
