@@ -83,6 +83,36 @@ test "a mistake is reported with its line" {
     == "line 7: a group has at most 6 instructions, so end it with ;;"
 }
 
+test "of several mistakes, the first in the text is reported" {
+  expect complaint("mov r0 = 1\njump") == "line 1: r0 can't be written"
+  expect complaint("mov r0 = 1; jump") == "line 1: r0 can't be written"
+  expect complaint("cmp.eq p1, p1 = r1, r2\nmov r1 = r99")
+    == "line 1: a comparison can't write one predicate twice"
+
+  expect complaint("ld8 r1 = [r1], 8 ;;\nhalt: mov r1 = 1")
+    == "line 1: a load can't write the register that it steps"
+}
+
+test "of several mistakes in one instruction, the first is reported" {
+  (source, reason) = each(
+    ("mov r0 = r99", "r0 can't be written"),
+    ("add r0 = r1", "r0 can't be written"),
+    ("ld1 r0 = [r1 + 4], 1", "r0 can't be written"),
+    ("st1 [r0] = r1, r99", "r0 can't be written"),
+    ("cmp.eq p1, p1 = r99, 0", "a comparison can't write one predicate twice"),
+    ("ld8 r1 = [r1], r99", "a load can't write the register that it steps"),
+    ("st1 [r98] = r99", "r98 isn't a register, which would be r0 to r31"),
+  )
+
+  expect complaint(source) == "line 1: {reason}"
+}
+
+test "a missing label is reported only if nothing else is wrong" {
+  expect complaint("br x\nmov r0 = 1") == "line 2: r0 can't be written"
+  expect complaint("br done ;;\nmov r0 = 1 ;;\ndone: jump") == "line 2: r0 can't be written"
+  expect complaint("br x ;;\nbr y") == "line 1: there's no label called x"
+}
+
 test "a bad step is reported with its line" {
   with_offset = "line 1: an address can't have both an offset and a step"
   expect complaint("ld1 r3 = [r1 + 4], 1") == with_offset
