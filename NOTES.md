@@ -22,12 +22,17 @@
     there were any.
 13. When a trap blames an earlier slot, there's an earlier slot in that group that it really clashes
     with.
+14. When assembly is refused at a line for anything but a missing label, no earlier line has a
+    mistake, missing labels aside.
 
 ## Other rules that a user would notice
 - The whole program is checked before any of it runs, so a bad instruction is refused even if it's
   never reached or its guard is never true.
-- If a program has several faults, a partial word is reported first and a bad branch target last. The
-  others go in the program's order.
+- If a program's bytes have several faults, a partial word is reported first and a bad branch target
+  last. The others go in the program's order.
+- Within one instruction's text, mistakes go from left to right, so `mov r0 = r99` is refused for r0.
+  A part with the wrong shape, such as `[r99` with no `]`, is reported ahead of the names in it. A
+  pointer that can't be stepped is a mistake at the step's comma, after an offset that's in the way.
 - Writing r0, or naming one predicate other than p0 for both of a comparison's results, is refused.
   Stepping r0, even by zero, is refused as a write to it, even in `ld8 r0 = [r0], 8`.
 - A step of zero is still a write: it conflicts with another, and its pointer takes its latency.

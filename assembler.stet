@@ -12,8 +12,10 @@ pub BadAssembly is Shown {
 // A BadAssembly that doesn't know its line yet.
 type Mistake { reason: Text }
 
-// A branch names a label, whose group may not be known until the end of the source.
+// A branch names a label, whose group may not be known until the end of the source. Every other
+// mistake is found as it's read, so the first in the text is the one that's reported.
 type Statement { instruction: Instruction, label: Text?, line: Size }
+  claim @instruction.flaw() is none and (@label is none or @instruction.operation is :br)
 
 // No group is empty, so the count of groups can't overflow.
 type Listing {
@@ -113,7 +115,6 @@ fn Listing.word_for(self, statement: Statement) -> u64 fails Mistake {
     resolved.constant = i32.of(target) else fail Mistake { reason: "{name} is out of reach" }
   }
 
-  if resolved.flaw() is some(flaw) { fail Mistake { reason: flaw.description } }
   resolved.encode()
 }
 
@@ -171,10 +172,7 @@ fn tokens_of(text: Str) -> List<Str> {
 fn parse_instruction(mnemonic: Str, operands: [Str]) -> Instruction fails Mistake {
   if mnemonic == "mov" {
     [target, "=", ..] = operands else fail expected("mov r1 = r2")
-    return with_right(
-      Instruction { operation: :add, register: register_named(target) },
-      operands[2..],
-    )
+    return with_right(with_register(Instruction { operation: :add }, target), operands[2..])
   }
 
   base = instruction_named(mnemonic)
@@ -183,18 +181,18 @@ fn parse_instruction(mnemonic: Str, operands: [Str]) -> Instruction fails Mistak
   match base.operation.kind {
     :compute => {
       [target, "=", ..] = operands else fail expected("{mnemonic} r1 = r2, r3")
-      with_operands(Instruction { ..base, register: register_named(target) }, operands[2..])
+      with_operands(with_register(base, target), operands[2..])
     }
     :load => {
       [target, "=", ..] = operands else fail expected("{mnemonic} r1 = [r2 + 8]")
       (address, step) = cut_step(operands[2..])
-      with_access(Instruction { ..base, register: register_named(target) }, address, step)
+      with_step(with_address(with_register(base, target), address), address, step)
     }
     :store => {
       (plain, step) = cut_step(operands)
       [.., "=", source] = plain else fail expected("{mnemonic} [r2 + 8] = r1")
       address = plain[..plain.size - 2]
-      with_access(Instruction { ..base, register: register_named(source) }, address, step)
+      with_step(with_register(with_address(base, address), source), address, step)
     }
     :compare => match operands {
       [first, "=", ..] => with_operands(with_pair(base, first, "p0"), operands[2..])
@@ -226,8 +224,18 @@ fn comparison(operation: Operation, relation: Str) -> Instruction? {
   Instruction { operation, relation: try Relation.from_name(relation) }
 }
 
+// An instruction goes through this as soon as it has each part that could give it a flaw.
+fn flawless(so_far: Instruction) -> Instruction fails Mistake {
+  if so_far.flaw() is some(flaw) { fail Mistake { reason: flaw.description } }
+  so_far
+}
+
+fn with_register(base: Instruction, name: Str) -> Instruction fails Mistake {
+  flawless(Instruction { ..base, register: register_named(name) })
+}
+
 fn with_pair(base: Instruction, first: Str, second: Str) -> Instruction fails Mistake {
-  Instruction { ..base, first: predicate_named(first), second: predicate_named(second) }
+  flawless(Instruction { ..base, first: predicate_named(first), second: predicate_named(second) })
 }
 
 fn with_operands(base: Instruction, tokens: [Str]) -> Instruction fails Mistake {
@@ -241,16 +249,15 @@ fn cut_step(tokens: [Str]) -> ([Str], [Str]?) {
   (tokens[..comma], tokens[comma + 1..])
 }
 
-fn with_access(base: Instruction, address: [Str], step: [Str]?) -> Instruction fails Mistake {
-  require base.operation.kind is :load | :store and not base.operation.steps
+fn with_step(plain: Instruction, address: [Str], step: [Str]?) -> Instruction fails Mistake {
+  require plain.operation.kind is :load | :store and not plain.operation.steps
 
-  plain = with_address(base, address)
   amount = step else return plain
   if address is not ["[", _, "]"] {
     fail Mistake { reason: "an address can't have both an offset and a step" }
   }
 
-  with_right(Instruction { ..plain, operation: stepping_form(base.operation) }, amount)
+  with_right(flawless(Instruction { ..plain, operation: stepping_form(plain.operation) }), amount)
 }
 
 fn stepping_form(plain: Operation) -> Operation {
