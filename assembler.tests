@@ -113,6 +113,14 @@ test "a missing label is reported only if nothing else is wrong" {
   expect complaint("br x ;;\nbr y") == "line 1: there's no label called x"
 }
 
+test "a mistyped guard is shown how a guard is written" {
+  reason =
+    "an instruction has at most one guard, which is one predicate in brackets, such as `(p1)`"
+  guard = each("(!p1)", "(p1", "()", "(p1 & p2)", "(p1) (p2)")
+  expect complaint("{guard} halt") == "line 1: {reason}"
+  expect words("( p1 ) halt") == words("(p1) halt")
+}
+
 test "a bad step is reported with its line" {
   with_offset = "line 1: an address can't have both an offset and a step"
   expect complaint("ld1 r3 = [r1 + 4], 1") == with_offset
