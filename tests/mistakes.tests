@@ -1,4 +1,4 @@
-// Plants several mistakes in a text, and checks which of them the assembler reports.
+// Plants mistakes in a text, and checks what the assembler blames.
 
 import predicore { BadAssembly }
 import random { Rng }
@@ -100,5 +100,32 @@ test "an instruction with several wrong words is refused as it is with just the 
     for later in 0..1 << (words.size - first - 1) {
       expect refusal(spelled(form, (2 * later + 1) << first)) == alone
     }
+  }
+}
+
+const guard_parts: List<Text> = ["(", ")", "p1", "p64", "!", "&"]
+
+const bad_guard =
+  "an instruction has at most one guard, which is one predicate in brackets, such as `(p1)`"
+
+// The right reason for `halt` with an opening bracket and these parts before it.
+fn reason_after_bracket(parts: [Text]) -> Text? {
+  match parts {
+    ["p1", ")"] => none
+    ["p1", ")", next, ..] if next != "(" => "there's no instruction called {next}"
+    [name, ")", ..] if name != "p1" => "{name} isn't a predicate, which would be p0 to p63"
+    else => bad_guard
+  }
+}
+
+test "whatever follows an opening bracket, the bracket isn't taken for an instruction" {
+  size = each(0..=5)
+  for number in 0..guard_parts.size.pow(size) {
+    parts = List.filled_by(size, at => {
+      guard_parts[number / guard_parts.size.pow(at) % guard_parts.size]
+    })
+
+    expect refusal("halt\n({parts.join(" ")} halt")
+      == reason_after_bracket(parts).map(reason => BadAssembly { line: 2, reason })
   }
 }
