@@ -77,6 +77,13 @@ fn Listing.add_statement(edit self, text: Str, line: Size) fails Mistake {
   }
 
   [mnemonic, ..] = rest else fail Mistake { reason: "a guard needs an instruction after it" }
+  if mnemonic == "(" {
+    fail Mistake {
+      reason: "an instruction has at most one guard, which is one predicate in brackets, "
+        + "such as `(p1)`",
+    }
+  }
+
   operands = rest[1..]
   parsed = parse_instruction(mnemonic, operands)
   label: Text? = if parsed.operation is :br { operands.first() } else { none }
