@@ -17,6 +17,15 @@ pub fn counts_have_room(edit core: Core, max_groups: Size) {
   _ = core.run(max_groups) catch _ { return }
 }
 
+// Nor does a larger limit matter, if the program stops before the counts get that far.
+pub fn any_limit_is_safe(edit core: Core, max_groups: Size) {
+  proved require predicore.stops_short_of(core, (1 << 47) - 1)
+
+  claim never panics
+
+  _ = core.run(max_groups) catch _ { return }
+}
+
 // Cores for one program start out the same at any latencies.
 pub fn start_alike(
   bytes: [u8],

@@ -23,6 +23,15 @@ spec fn reaches(start: Core, end: Core, group_count: Int) -> Bool {
   }
 }
 
+// Whether the program would halt or trap before the core had run this many groups in all.
+internal spec fn stops_short_of(core: Core, total: Int) -> Bool {
+  every group_count: Int {
+    every later: Core {
+      if reaches(core, later, group_count) { later.counts.groups < total }
+    }
+  }
+}
+
 // Whether the next group of `before` runs with no trap, and leaves `after`.
 spec fn is_step(before: Core, after: Core) -> Bool {
   opaque
