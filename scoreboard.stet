@@ -40,6 +40,7 @@ pub fn Scoreboard.wait_for(self, group: Group, word: u64, now: u64) -> Int {
 
   var ready = now
   for index, entry in group.slots {
+    // No wait is longer than the longest latency, so it fits in an Int.
     invariant now <= ready <= now + 65_535
     invariant waits.is_its_wait(group.slots[..index], word, self, now, ready - now)
 
