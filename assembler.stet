@@ -232,7 +232,7 @@ fn comparison(operation: Operation, relation: Str) -> Instruction? {
 }
 
 // An instruction goes through this as soon as it has each part that could give it a flaw.
-fn flawless(so_far: Instruction) -> Instruction fails Mistake {
+inline fn flawless(so_far: Instruction) -> Instruction fails Mistake {
   if so_far.flaw() is some(flaw) { fail Mistake { reason: flaw.description } }
   so_far
 }

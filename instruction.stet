@@ -111,7 +111,7 @@ pub fn Instruction.flaw(self) -> Flaw? {
 }
 
 pub fn Instruction.encode(self) -> u64 {
-  require @flaw() is none
+  proved require @flaw() is none
 
   claim layout.means(result, self)
 
