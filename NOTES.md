@@ -31,10 +31,11 @@
 - If a program's bytes have several faults, a partial word is reported first and a bad branch target
   last. The others go in the program's order.
 - Within one instruction's text, mistakes go from left to right, so `mov r0 = r99` is refused for r0.
-  A part with the wrong shape, such as `[r99` with no `]`, is reported ahead of the names in it. A
-  pointer that can't be stepped is a mistake at the step's comma, after an offset that's in the way.
+  A part with the wrong shape, such as `[r99` with no `]`, is reported ahead of the names in it.
+- A pointer that can't be stepped counts as a mistake at the step's comma. If the address has an
+  offset too, as in `ld8 r1 = [r1 + 4], 8`, the offset is reported.
 - Writing r0, or naming one predicate other than p0 for both of a comparison's results, is refused.
-  Stepping r0, even by zero, is refused as a write to it, even in `ld8 r0 = [r0], 8`.
+  Stepping r0, even by zero, is refused as a write to it, and so is `ld8 r0 = [r0], 8`.
 - A step of zero is still a write: it conflicts with another, and its pointer takes its latency.
 - Bytes whose last instruction has no stop bit are refused as cut short. Assembly needs no final `;;`.
 - In assembly, a line ends with LF, CR LF or CR, and nothing else ends a comment.
