@@ -1,5 +1,5 @@
 import predicore { Core, Counts, Trap }
-import ./helpers { core_for, finished }
+import ./helpers { Setup, core_for, finished }
 
 // Adds r1, r1 - 1 and so on down to 1, into r2.
 const triangle = """
@@ -8,7 +8,7 @@ const triangle = """
   """
 
 test "a loop is mispredicted on its first pass and its last" {
-  core = finished(triangle, [100])
+  core = finished(triangle, Setup { registers: [100] }, max_groups: 200)
   expect core.register(2) == 5050
   expect core.counts
     == Counts { cycles: 216, groups: 200, mispredictions: 2, useful: 399, wasted: 1 }
@@ -51,11 +51,11 @@ test "the rest of a group takes effect, wherever its branch is" {
 
 test "a group may have several branches if only one is taken" {
   source = "(p1) br one; (p2) br two; (p3) halt ;; one: add r1 = r1, 1 ;; two: add r1 = r1, 2"
-  expect finished(source, [], [1]).register(1) == 3
-  expect finished(source, [], [2]).register(1) == 2
-  expect finished(source, [], [3]).register(1) == 0
+  expect finished(source, Setup { true_predicates: [1] }).register(1) == 3
+  expect finished(source, Setup { true_predicates: [2] }).register(1) == 2
+  expect finished(source, Setup { true_predicates: [3] }).register(1) == 0
 
-  var core = core_for(source, [], [1, each(2, 3)])
+  var core = core_for(source, Setup { true_predicates: [1, each(2, 3)] })
   expect core.run(1) fails Trap { group: 0, cause: :conflict, .. }
 }
 

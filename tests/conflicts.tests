@@ -1,10 +1,10 @@
 import predicore { Predicate, Trap }
-import ./helpers { core_for, finished }
+import ./helpers { Setup, core_for, finished }
 
 // Runs two instructions in one group, in both orders, which have to agree.
 fn conflict(a: Str, b: Str, true_predicates: [Predicate] = []) -> Bool {
   answers = ["{a}; {b}", "{b}; {a}"].map(source => {
-    var core = core_for(source, [], true_predicates, memory: [0])
+    var core = core_for(source, Setup { true_predicates, memory: [0] })
     _ = core.run(1) catch trap {
       expect trap == Trap { group: 0, slot: 1, cause: :conflict }
       return true
@@ -19,11 +19,11 @@ fn conflict(a: Str, b: Str, true_predicates: [Predicate] = []) -> Bool {
 
 test "two writes to a register are legal if at most one guard is true" {
   source = "(p1) mov r1 = 10; mov r2 = 1; (p2) mov r1 = 20"
-  expect finished(source, [5], []).register(1) == 5
-  expect finished(source, [5], [1]).register(1) == 10
-  expect finished(source, [5], [2]).register(1) == 20
+  expect finished(source, Setup { registers: [5] }).register(1) == 5
+  expect finished(source, Setup { registers: [5], true_predicates: [1] }).register(1) == 10
+  expect finished(source, Setup { registers: [5], true_predicates: [2] }).register(1) == 20
 
-  var core = core_for(source, [5], [1, 2])
+  var core = core_for(source, Setup { registers: [5], true_predicates: [1, 2] })
   expect core.run(1) fails Trap { group: 0, slot: 2, cause: :conflict }
   expect core.register(1) == 5 and core.register(2) == 0
 }

@@ -1,11 +1,11 @@
 import predicore { Counts, Trap }
-import ./helpers { core_for, finished }
+import ./helpers { Setup, core_for, finished }
 
 const smallest = Int.min_value()
 const largest = Int.max_value()
 
 fn computed(mnemonic: Str, left: Int, right: Int) -> Int {
-  finished("{mnemonic} r3 = r1, r2", [left, right]).register(3)
+  finished("{mnemonic} r3 = r1, r2", Setup { registers: [left, right] }).register(3)
 }
 
 test "arithmetic wraps at 64 bits" {
@@ -32,14 +32,15 @@ test "bit operations and shifts" {
 }
 
 test "the guard decides whether an instruction takes effect" {
-  core = finished("(p1) mov r1 = 1; (p2) mov r2 = 2; (p63) mov r3 = -3", true_predicates: [1, 63])
+  setup = Setup { true_predicates: [1, 63] }
+  core = finished("(p1) mov r1 = 1; (p2) mov r2 = 2; (p63) mov r3 = -3", setup)
   expect [core.register(1), core.register(2), core.register(3)] == [1, 0, -3]
   expect core.counts == Counts { cycles: 1, groups: 1, useful: 2, wasted: 1 }
   expect core.counts.idle() == 3
 }
 
 test "a group reads the registers as they were before it" {
-  core = finished("mov r1 = r2; mov r2 = r1", [10, 20])
+  core = finished("mov r1 = r2; mov r2 = r1", Setup { registers: [10, 20] })
   expect (core.register(1), core.register(2)) == (20, 10)
 }
 
@@ -47,7 +48,7 @@ test "dividing by zero traps only under a true guard, and undoes its whole group
   source = "mov r1 = 1 ;; mov r1 = 2; (p1) {each("div", "rem")} r2 = r1, r0"
   expect finished(source).register(1) == 2
 
-  var core = core_for(source, true_predicates: [1])
+  var core = core_for(source, Setup { true_predicates: [1] })
   expect core.run(9) fails Trap { group: 1, slot: 1, cause: :divide_by_zero }
   expect core.register(1) == 1 and core.next_group == 1 and core.counts.useful == 1
 }

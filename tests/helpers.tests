@@ -1,28 +1,33 @@
-import predicore { Core, Predicate }
+import predicore { Core, Latencies, Predicate }
 
-// Makes a core with the given values in r1, r2 and so on, and the given predicates true.
-pub fn core_for(
-  source: Str,
-  registers: [Int] = [],
-  true_predicates: [Predicate] = [],
-  memory: [u8] = [],
-) -> Core {
-  var core = Core.new(predicore.assemble(source), copy memory)
-  for index, value in registers { core.set_register(u8(index + 1), value) }
-  for predicate in true_predicates { core.set_predicate(predicate, true) }
+// How a core starts. `registers` has the values of r1, r2 and so on.
+pub data Setup {
+  registers: List<Int> = [],
+  true_predicates: List<Predicate> = [],
+  memory: List<u8> = [],
+  penalty: u16 = predicore.default_penalty,
+  latencies: Latencies = Latencies {},
+}
+
+pub fn core_for(source: Str, setup: Setup = Setup {}) -> Core {
+  var core = Core.new(predicore.assemble(source), setup.memory, setup.penalty, setup.latencies)
+  for index, value in setup.registers { core.set_register(u8(index + 1), value) }
+  for predicate in setup.true_predicates { core.set_predicate(predicate, true) }
   core
 }
 
-// The same, once it has run to its end.
-pub fn finished(
-  source: Str,
-  registers: [Int] = [],
-  true_predicates: [Predicate] = [],
-  memory: [u8] = [],
-) -> Core {
-  var core = core_for(source, registers, true_predicates, memory)
-  expect core.run(100_000) == :halted
+// A core that has run the program to its end.
+pub fn finished(source: Str, setup: Setup = Setup {}, max_groups: Size = 100) -> Core {
+  var core = core_for(source, setup)
+  expect core.run(max_groups) == :halted
+  expect core.counts.stalls == core.stalls_by_group.sum()
   core
+}
+
+// The cycles of a whole run, and the stalls of each group and of the end.
+pub fn timing(source: Str, setup: Setup) -> (Int, List<Int>) {
+  core = finished(source, setup)
+  (core.counts.cycles, core.stalls_by_group)
 }
 
 // Returns none if the text assembles.

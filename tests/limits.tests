@@ -1,19 +1,19 @@
 // A limit that a run doesn't reach changes nothing, however large it is.
 
 import predicore { Core, Counts, Latencies, Trap }
-import ./helpers { core_for }
+import ./helpers { Setup, core_for }
 
 const largest_limit = 1 << 56
 
 test "a run with the largest limit halts, even after a pause" {
-  var core = core_for("mov r1 = 1 ;; add r1 = r1, 2", [4])
+  var core = core_for("mov r1 = 1 ;; add r1 = r1, 2", Setup { registers: [4] })
   if each(false, true) { expect core.run(1) == :paused }
   expect core.run(largest_limit) == :halted
   expect core.register(1) == 3 and core.counts == Counts { cycles: 2, groups: 2, useful: 2 }
 }
 
 test "a run with the largest limit traps" {
-  var core = core_for("div r1 = r2, r0", [4])
+  var core = core_for("div r1 = r2, r0", Setup { registers: [4] })
   expect core.run(largest_limit) fails Trap { group: 0, slot: 0, cause: :divide_by_zero }
   expect core.register(1) == 4 and core.counts == Counts {}
 }

@@ -1,5 +1,5 @@
 import predicore { Core }
-import ./helpers { core_for }
+import ./helpers { Setup, core_for }
 
 fn refusal(bytes: [u8]) -> Text {
   _ = Core.new(bytes) catch bad { return "{bad}" }
@@ -24,7 +24,7 @@ test "the bytes of a load into the register that it steps are refused" {
 }
 
 fn trap(source: Str) -> Text {
-  var core = core_for(source, memory: [0])
+  var core = core_for(source, Setup { memory: [0] })
   _ = core.run(9) catch trapped { return "{trapped}" }
   "none"
 }

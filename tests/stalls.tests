@@ -1,46 +1,33 @@
 import predicore { Core, Counts, Latencies, Trap }
 import sim
 import tasks
+import ./helpers { Setup, core_for, finished, timing }
 
-const slow = Latencies { load: 3, mul: 4, div: 20 }
-const slow_comparisons = Latencies { ..slow, compare: 3 }
-
-fn core_at(latencies: Latencies, source: Str) -> Core {
-  var core = Core.new(predicore.assemble(source), List.filled(16, u8(0)), latencies: latencies)
-  core.set_register(2, 100)
-  core.set_register(3, 7)
-  core
+// r2 is 100 and r3 is 7.
+const slow = Setup {
+  registers: [0, 100, 7],
+  memory: List.filled(16, u8(0)),
+  latencies: Latencies { load: 3, mul: 4, div: 20 },
 }
 
-fn finished(source: Str, latencies: Latencies = slow) -> Core {
-  var core = core_at(latencies, source)
-  expect core.run(100) == :halted
-  expect core.counts.stalls == core.stalls_by_group.sum()
-  core
-}
-
-// The cycles, and the stalls of each group and of the end.
-fn timing(source: Str, latencies: Latencies = slow) -> (Int, List<Int>) {
-  core = finished(source, latencies)
-  (core.counts.cycles, core.stalls_by_group)
-}
+const slow_comparisons = Setup { ..slow, latencies: Latencies { ..slow.latencies, compare: 3 } }
 
 test "a group waits for its operands" {
-  expect timing("ld1 r1 = [r0] ;; add r4 = r1, 1") == (4, [0, 2, 0])
-  expect finished("ld1 r1 = [r0] ;; add r4 = r1, 1").counts.idle() == 22
-  expect timing("ld1 r1 = [r0] ;; mov r5 = 1 ;; st1 [r0] = r1") == (4, [0, 0, 1, 0])
-  expect timing("ld1 r1 = [r0]; mul r4 = r2, r3 ;; add r5 = r1, 1; add r6 = r0, r4")
+  expect timing("ld1 r1 = [r0] ;; add r4 = r1, 1", slow) == (4, [0, 2, 0])
+  expect finished("ld1 r1 = [r0] ;; add r4 = r1, 1", slow).counts.idle() == 22
+  expect timing("ld1 r1 = [r0] ;; mov r5 = 1 ;; st1 [r0] = r1", slow) == (4, [0, 0, 1, 0])
+  expect timing("ld1 r1 = [r0]; mul r4 = r2, r3 ;; add r5 = r1, 1; add r6 = r0, r4", slow)
     == (5, [0, 3, 0])
 }
 
 test "an instruction with a false guard needs nothing more, and writes nothing" {
-  expect timing("(p1) ld1 r1 = [r0 + 99] ;; add r4 = r1, 1") == (2, [0, 0, 0])
-  expect timing("ld1 r1 = [r0] ;; (p1) st1 [r1] = r1 ;; mov r4 = 1") == (3, [0, 0, 0, 0])
+  expect timing("(p1) ld1 r1 = [r0 + 99] ;; add r4 = r1, 1", slow) == (2, [0, 0, 0])
+  expect timing("ld1 r1 = [r0] ;; (p1) st1 [r1] = r1 ;; mov r4 = 1", slow) == (3, [0, 0, 0, 0])
 }
 
 test "a group waits to write a register that isn't ready" {
   source = "div r1 = r2, r3 ;; mov r1 = 5"
-  expect timing(source) == (21, [0, 19, 0]) and finished(source).register(1) == 5
+  expect timing(source, slow) == (21, [0, 19, 0]) and finished(source, slow).register(1) == 5
 }
 
 test "a group waits for its guards" {
@@ -55,7 +42,7 @@ test "p0 is always ready" {
 }
 
 test "a group's own comparison doesn't change which of its guards count" {
-  expect timing("div r1 = r2, r3 ;; cmp.eq p1 = r0, r0; (p1) add r4 = r1, 1 ;; mov r5 = r1")
+  expect timing("div r1 = r2, r3 ;; cmp.eq p1 = r0, r0; (p1) add r4 = r1, 1 ;; mov r5 = r1", slow)
     == (21, [0, 0, 18, 0])
 }
 
@@ -65,21 +52,21 @@ test "under a false guard, a clearing comparison needs its predicates but not it
 }
 
 test "results get closer to ready during a penalty" {
-  expect timing("rem r1 = r2, r3; br x ;; halt ;; x: add r4 = r1, 1") == (21, [0, 0, 11, 0])
-  expect timing("mul r1 = r2, r3; br x ;; halt ;; x: add r4 = r1, 1") == (10, [0, 0, 0, 0])
+  expect timing("rem r1 = r2, r3; br x ;; halt ;; x: add r4 = r1, 1", slow) == (21, [0, 0, 11, 0])
+  expect timing("mul r1 = r2, r3; br x ;; halt ;; x: add r4 = r1, 1", slow) == (10, [0, 0, 0, 0])
 }
 
 test "the end waits for every result, after any penalty" {
   source = "div r1 = r2, r3 ;; (p1) mov r1 = 5"
-  expect timing(source) == (20, [0, 0, 18]) and finished(source).register(1) == 14
-  expect timing("div r1 = r2, r3; halt ;; mov r4 = 1") == (20, [0, 0, 11])
+  expect timing(source, slow) == (20, [0, 0, 18]) and finished(source, slow).register(1) == 14
+  expect timing("div r1 = r2, r3; halt ;; mov r4 = 1", slow) == (20, [0, 0, 11])
   expect timing("(p1) cmp.eq.unc p0, p63 = r0, r0", slow_comparisons) == (3, [0, 2])
   expect timing("cmp.eq p0, p0 = r0, r0", slow_comparisons) == (1, [0, 0])
-  expect timing("") == (0, [0])
+  expect timing("", slow) == (0, [0])
 }
 
 test "each instruction has the latency of its kind" {
-  latencies = Latencies { load: 2, mul: 3, div: 4, compare: 5, other: 6 }
+  setup = Setup { ..slow, latencies: Latencies { load: 2, mul: 3, div: 4, compare: 5, other: 6 } }
   cycles = [
     (2, ["ld1", "ld2", "ld4", "ld8"].map(name => "{name} r1 = [r0]")),
     (3, ["mul"].map(name => "{name} r1 = r2, r3")),
@@ -89,17 +76,15 @@ test "each instruction has the latency of its kind" {
   ]
 
   for (latency, sources) in cycles {
-    for source in sources {
-      expect timing(source, latencies) == (latency, [0, latency - 1])
-    }
+    for source in sources { expect timing(source, setup) == (latency, [0, latency - 1]) }
   }
 
-  expect timing("mov r1 = 1", latencies) == (6, [0, 5])
-  expect timing("st8 [r0] = r2; halt", latencies) == (1, [0, 0])
+  expect timing("mov r1 = 1", setup) == (6, [0, 5])
+  expect timing("st8 [r0] = r2; halt", setup) == (1, [0, 0])
 }
 
 test "a group that traps adds no stalls, and waits when it does run" {
-  var core = core_at(slow, "ld1 r1 = [r0] ;; div r4 = r2, r1")
+  var core = core_for("ld1 r1 = [r0] ;; div r4 = r2, r1", slow)
   expect core.run(9) fails Trap { group: 1, slot: 0, cause: :divide_by_zero }
   expect core.counts == Counts { cycles: 1, groups: 1, useful: 1 }
   expect core.stalls_by_group == [0, 0, 0]
@@ -113,13 +98,13 @@ test "a group that traps adds no stalls, and waits when it does run" {
 }
 
 test "a pause waits for nothing, and the step that runs the last group waits for the end" {
-  var core = core_at(slow, "div r1 = r2, r3 ;; mov r4 = 1")
+  var core = core_for("div r1 = r2, r3 ;; mov r4 = 1", slow)
   expect core.run(1) == :paused and core.register(1) == 14 and core.counts.cycles == 1
   expect core.run(1) == :halted and core.stalls_by_group == [0, 0, 18]
 }
 
 test "setting a guard changes its value, and not when it's ready" {
-  var core = core_at(slow_comparisons, "cmp.ne p1 = r0, r0 ;; (p1) mul r1 = r2, r3")
+  var core = core_for("cmp.ne p1 = r0, r0 ;; (p1) mul r1 = r2, r3", slow_comparisons)
   expect core.run(1) == :paused
   core.set_predicate(1, true)
   expect core.run(1) == :halted and core.register(1) == 700 and core.stalls_by_group == [0, 2, 3]
@@ -131,12 +116,13 @@ test "accumulating comparisons only wait for each other across groups" {
 }
 
 test "the README's slow division costs less if it starts sooner" {
-  expect timing("ld1 r1 = [r0] ;; add r5 = r1, 1 ;; div r4 = r2, r3") == (24, [0, 2, 0, 19])
-  expect timing("ld1 r1 = [r0]; div r4 = r2, r3 ;; add r5 = r1, 1") == (20, [0, 2, 16])
+  expect timing("ld1 r1 = [r0] ;; add r5 = r1, 1 ;; div r4 = r2, r3", slow) == (24, [0, 2, 0, 19])
+  expect timing("ld1 r1 = [r0]; div r4 = r2, r3 ;; add r5 = r1, 1", slow) == (20, [0, 2, 16])
 }
 
 test "a long stall is counted in one go" {
-  var core = core_at(Latencies { ..slow, div: 65_535 }, "x: div r2 = r2, 1; br x")
+  latencies = Latencies { ..slow.latencies, div: 65_535 }
+  var core = core_for("x: div r2 = r2, 1; br x", Setup { ..slow, latencies })
   expect core.run(1_000_000) == :paused
   expect core.counts.cycles == 65_534_934_466 and core.counts.mispredictions == 1
   expect core.counts.stalls == 65_533_934_458 and core.stalls_by_group == [65_533_934_458, 0]
@@ -153,7 +139,7 @@ fn cycles_with(chosen: [Int]) -> Int {
       other: chosen[4],
     }
 
-    finished("", latencies).counts.cycles
+    finished("", Setup { ..slow, latencies }).counts.cycles
   })
 }
 
