@@ -29,9 +29,3 @@ pub fn timing(source: Str, setup: Setup) -> (Int, List<Int>) {
   core = finished(source, setup)
   (core.counts.cycles, core.stalls_by_group)
 }
-
-// Returns none if the text assembles.
-pub fn refused_line(source: Str) -> Int? {
-  _ = predicore.assemble(source) catch bad { return bad.line }
-  none
-}

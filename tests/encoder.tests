@@ -1,9 +1,7 @@
-// Writes programs both as text and as bytes, going by README.md alone, and checks that the
-// assembler turns the one into the other.
+// Draws instructions, and writes each both as text and as bits. It goes by README.md alone, and
+// shares no code with the package.
 
-import predicore { Counts }
 import random { Rng }
-import ./helpers { finished, refused_line }
 
 const arithmetic: List<Text> = [
   "add", "sub", "mul", "div", "rem", "and", "or", "xor", "shl", "shr", "sar",
@@ -11,10 +9,9 @@ const arithmetic: List<Text> = [
 
 const relations: List<Text> = ["eq", "ne", "lt", "le", "gt", "ge", "ltu", "leu", "gtu", "geu"]
 const comparisons: List<Text> = ["", ".unc", ".and", ".or"]
-const instruction_ends: List<Text> = ["; ", "\n", "\r\n", "\r", "\t# halt ;; é\n"]
 
 // Some text, and the bits of a word that it stands for.
-type Piece { text: Text, bits: Int }
+pub data Piece { text: Text, bits: Int }
 
 fn any_register(edit rng: Rng, place: Int, lowest: Int = 0) -> Piece {
   number = rng.between(lowest, 31)
@@ -34,7 +31,7 @@ fn any_right(edit rng: Rng) -> Piece {
 }
 
 // Returns an instruction without its guard or its stop bit.
-fn any_instruction(edit rng: Rng, group_count: Int) -> Piece {
+pub fn any_instruction(edit rng: Rng, group_count: Int) -> Piece {
   written = any_register(edit rng, 14, lowest: 1)
   left = any_register(edit rng, 26)
   right = any_right(edit rng)
@@ -92,51 +89,5 @@ fn any_comparison(edit rng: Rng) -> Piece {
   Piece {
     text: "cmp.{relations[relation]}{comparisons[kind]} p{first}, p{second}",
     bits: (0x40 + 0x10 * kind + relation) | (first << 14) | (second << 20),
-  }
-}
-
-test "any program assembles to the words that README.md gives for it" (seed: u64) {
-  var rng = random.new(seed), source = "", bytes = List<u8>()
-  group_count = rng.below(40)
-  for group in 0..group_count {
-    source.add("group_{group}: ")
-    for remaining in reverse 0..rng.between(1, 6) {
-      guard = rng.below(64)
-      piece = any_instruction(edit rng, group_count)
-      stop = if remaining == 0 { 0x80 } else { 0 }
-      source.add("(p{guard}) {piece.text}{instruction_ends[rng.below(instruction_ends.size)]}")
-      bytes.put_le64(u64.wrap(piece.bits | (guard << 8) | stop))
-    }
-
-    source.add(";;")
-  }
-
-  expect predicore.assemble("{source}group_{group_count}:") == bytes
-}
-
-test "branches reach across more groups than 16 bits can count" {
-  skipped = "halt ;;".repeat(70_000)
-  core = finished("br far ;; near: mov r2 = r1; halt ;; {skipped} far: mov r1 = 7; br near")
-  expect core.register(2) == 7 and core.next_group == 70_003
-  expect core.counts == Counts { cycles: 27, groups: 3, mispredictions: 3, useful: 5 }
-}
-
-test "no instruction assembles with a colon for its semicolon or its guard" (seed: u64) {
-  var rng = random.new(seed)
-  group_count = rng.below(4)
-  above = List.filled_by(group_count, group => "group_{group}: halt ;;\n").join("")
-  before = "{above}group_{group_count}: {"mov r1 = 1; ".repeat(rng.below(2))}"
-  guard = "p{rng.below(64)}"
-  code = any_instruction(edit rng, group_count).text
-  colon = " ".repeat(rng.below(2)) + ":"
-  for (meant, typed) in [
-    ("{code};", "{code}{colon}"),
-    ("({guard}) {code};", "({guard}) {code}{colon}"),
-    ("({guard}) {code};", "{guard}{colon} {code};"),
-  ] {
-    for after in ["", ";", " mov r2 = 2", "\nhalt"] {
-      expect predicore.assemble(before + meant + after) succeeds
-      expect refused_line(before + typed + after) == group_count + 1
-    }
   }
 }
