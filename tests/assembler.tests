@@ -8,19 +8,9 @@ import ./helpers { finished }
 
 fn words(source: Str) -> List<u64> { assemble(source).load_le64s(word => word) }
 
-fn complaint(source: Str) -> Text {
+// The message that a text is refused with, or none if it assembles.
+fn refusal(source: Str) -> Text? {
   _ = assemble(source) catch bad { return "{bad}" }
-  "none"
-}
-
-fn refusal(source: Str) -> BadAssembly? {
-  _ = assemble(source) catch bad { return bad }
-  none
-}
-
-// Returns none if the text assembles.
-fn refused_line(source: Str) -> Int? {
-  _ = assemble(source) catch bad { return bad.line }
   none
 }
 
@@ -74,7 +64,7 @@ test "constants reach both ends of 32 bits" {
 test "a carriage return ends a comment and an instruction" {
   expect words("# Sets r1.\rmov r1 = 1") == words("mov r1 = 1")
   expect words("mov r1 = 1\rmov r2 = 2") == words("mov r1 = 1; mov r2 = 2")
-  expect complaint("(p1)\rhalt") == "line 1: a guard needs an instruction after it"
+  expect refusal("(p1)\rhalt") == "line 1: a guard needs an instruction after it"
 }
 
 table Ending | text: Str {
@@ -94,7 +84,7 @@ table Line | text: Str        | halts: Int {
 test "no line is lost or miscounted, however each one ends" (lines: List<(Line, Ending)>) {
   source = lines.map(((line, ending)) => line.text + ending.text).join("")
   expect words(source).size == lines.sum(((line, _)) => line.halts)
-  expect complaint(source + "jump") == "line {lines.size + 1}: there's no instruction called jump"
+  expect refusal(source + "jump") == "line {lines.size + 1}: there's no instruction called jump"
 }
 
 const instruction_ends: List<Text> = ["; ", "\n", "\r\n", "\r", "\t# halt ;; é\n"]
@@ -153,19 +143,19 @@ test "a bad name is reported with its reason, ahead of its being inside a group"
   )
 
   reason = "{name} can't be a label, because {why}"
-  expect complaint("{name}:") == "line 1: {reason}"
-  expect complaint("top: {name}:") == "line 1: {reason}"
-  expect complaint("mov r1 = 1\n{name}:") == "line 2: {reason}"
-  expect complaint("br {name} ;;\n{name}: halt") == "line 2: {reason}"
-  expect complaint("br {name}") == "line 1: there's no label called {name}"
+  expect refusal("{name}:") == "line 1: {reason}"
+  expect refusal("top: {name}:") == "line 1: {reason}"
+  expect refusal("mov r1 = 1\n{name}:") == "line 2: {reason}"
+  expect refusal("br {name} ;;\n{name}: halt") == "line 2: {reason}"
+  expect refusal("br {name}") == "line 1: there's no label called {name}"
 }
 
 test "a name with any other character in it is reported whole" {
   name = each(",", "é", ":", "(", "café", "end-if", "$L1", "done?")
   reason = "{name} can't be a label, because a name has only ASCII letters, digits, `_` and `.`"
-  expect complaint("{name}:") == "line 1: {reason}"
-  expect complaint("{name}: br {name}") == "line 1: {reason}"
-  expect complaint("mov r1 = 1\n {name} :") == "line 2: {reason}"
+  expect refusal("{name}:") == "line 1: {reason}"
+  expect refusal("{name}: br {name}") == "line 1: {reason}"
+  expect refusal("mov r1 = 1\n {name} :") == "line 2: {reason}"
 }
 
 test "a name that only resembles a bad one is allowed" {
@@ -192,7 +182,7 @@ fn expect_rule_for(name: Str) {
   if is_allowed(name) {
     expect assemble("{name}: br {name}") == u64(0xa0).le_bytes()
   } else {
-    expect refused_line("\n{name}:") == 2
+    expect assemble("\n{name}:") fails BadAssembly { line: 2, .. }
   }
 }
 
@@ -205,9 +195,9 @@ test "a label is accepted exactly when its name is allowed" {
 }
 
 test "a colon after several words or none is a mistake in the instruction" {
-  expect complaint("mov r1 = 1: halt") == "line 1: expected one register or one constant"
-  expect complaint("(p1) halt:") == "line 1: expected something like `halt`"
-  expect complaint("top:: halt") == "line 1: there's no instruction called :"
+  expect refusal("mov r1 = 1: halt") == "line 1: expected one register or one constant"
+  expect refusal("(p1) halt:") == "line 1: expected something like `halt`"
+  expect refusal("top:: halt") == "line 1: there's no instruction called :"
 }
 
 test "a colon after a halt doesn't lose the halt" {
@@ -233,6 +223,7 @@ test "no instruction assembles with a colon for its semicolon or its guard" (see
   guard = "p{rng.below(64)}"
   code = any_instruction(edit rng, group_count).text
   colon = " ".repeat(rng.below(2)) + ":"
+  line = group_count + 1
   for (meant, typed) in [
     ("{code};", "{code}{colon}"),
     ("({guard}) {code};", "({guard}) {code}{colon}"),
@@ -240,7 +231,7 @@ test "no instruction assembles with a colon for its semicolon or its guard" (see
   ] {
     for after in ["", ";", " mov r2 = 2", "\nhalt"] {
       expect assemble(before + meant + after) succeeds
-      expect refused_line(before + typed + after) == group_count + 1
+      expect assemble(before + typed + after) fails BadAssembly { line, .. }
     }
   }
 }
@@ -248,59 +239,57 @@ test "no instruction assembles with a colon for its semicolon or its guard" (see
 // ---- Mistakes, and which of several is reported
 
 test "a mistake is reported with its line" {
-  expect complaint("halt\njump") == "line 2: there's no instruction called jump"
-  expect complaint("cmp p1 = r1, 0") == "line 1: there's no instruction called cmp"
-  expect complaint("br x\nhalt") == "line 1: there's no label called x"
-  expect complaint("x:\nx:") == "line 2: there's already a label called x"
-  expect complaint("halt\nx: halt") == "line 2: x is inside a group, so put ;; before it"
-  expect complaint("mov r32 = 1") == "line 1: r32 isn't a register, which would be r0 to r31"
-  expect complaint("(p64) halt") == "line 1: p64 isn't a predicate, which would be p0 to p63"
-  expect complaint("(p1)") == "line 1: a guard needs an instruction after it"
-  expect complaint("mov r0 = 1") == "line 1: r0 can't be written"
-  expect complaint("ld8 r1 = r2") == "line 1: expected something like `[r2 + 8]`"
-  expect complaint("ld8 r1") == "line 1: expected something like `ld8 r1 = [r2 + 8]`"
-  expect complaint("mov r1, r2") == "line 1: expected something like `mov r1 = r2`"
-  expect complaint("mov r1 = é") == "line 1: é isn't a signed 32-bit constant"
-  expect complaint("halt\n".repeat(7))
+  expect assemble("halt\nmov r0 = 1") fails BadAssembly { line: 2, reason: "r0 can't be written" }
+  expect refusal("halt\njump") == "line 2: there's no instruction called jump"
+  expect refusal("cmp p1 = r1, 0") == "line 1: there's no instruction called cmp"
+  expect refusal("br x\nhalt") == "line 1: there's no label called x"
+  expect refusal("x:\nx:") == "line 2: there's already a label called x"
+  expect refusal("halt\nx: halt") == "line 2: x is inside a group, so put ;; before it"
+  expect refusal("mov r32 = 1") == "line 1: r32 isn't a register, which would be r0 to r31"
+  expect refusal("(p64) halt") == "line 1: p64 isn't a predicate, which would be p0 to p63"
+  expect refusal("(p1)") == "line 1: a guard needs an instruction after it"
+  expect refusal("mov r0 = 1") == "line 1: r0 can't be written"
+  expect refusal("ld8 r1 = r2") == "line 1: expected something like `[r2 + 8]`"
+  expect refusal("ld8 r1") == "line 1: expected something like `ld8 r1 = [r2 + 8]`"
+  expect refusal("mov r1, r2") == "line 1: expected something like `mov r1 = r2`"
+  expect refusal("mov r1 = é") == "line 1: é isn't a signed 32-bit constant"
+  expect refusal("halt\n".repeat(7))
     == "line 7: a group has at most 6 instructions, so end it with ;;"
 }
 
 test "a bad step is reported with its line" {
   with_offset = "line 1: an address can't have both an offset and a step"
-  expect complaint("ld1 r3 = [r1 + 4], 1") == with_offset
-  expect complaint("st8 [r1 + 0] = r2, 8") == with_offset
-  expect complaint("ld8 r3 = [r1 {each("+ r0", "- 0")}], 0") == with_offset
-  expect complaint("ld1 r3 = [r0], 1") == "line 1: r0 can't be written"
-  expect complaint("halt\nst1 [r0] = r3, 0") == "line 2: r0 can't be written"
-  expect complaint("ld1 r3 = [r1],") == "line 1: expected one register or one constant"
-  expect complaint("st1 [r1] = r3,") == "line 1: expected one register or one constant"
-  expect complaint("ld1 r3 = [r1], 1, 2") == "line 1: expected one register or one constant"
-  expect complaint("st1 [r1], 1 = r3") == "line 1: expected something like `st1 [r2 + 8] = r1`"
-  expect complaint("ld1_step r3 = [r1]") == "line 1: there's no instruction called ld1_step"
-  expect complaint("st1 [r1] = r3, 2147483648")
-    == "line 1: 2147483648 isn't a signed 32-bit constant"
+  expect refusal("ld1 r3 = [r1 + 4], 1") == with_offset
+  expect refusal("st8 [r1 + 0] = r2, 8") == with_offset
+  expect refusal("ld8 r3 = [r1 {each("+ r0", "- 0")}], 0") == with_offset
+  expect refusal("ld1 r3 = [r0], 1") == "line 1: r0 can't be written"
+  expect refusal("halt\nst1 [r0] = r3, 0") == "line 2: r0 can't be written"
+  expect refusal("ld1 r3 = [r1],") == "line 1: expected one register or one constant"
+  expect refusal("st1 [r1] = r3,") == "line 1: expected one register or one constant"
+  expect refusal("ld1 r3 = [r1], 1, 2") == "line 1: expected one register or one constant"
+  expect refusal("st1 [r1], 1 = r3") == "line 1: expected something like `st1 [r2 + 8] = r1`"
+  expect refusal("ld1_step r3 = [r1]") == "line 1: there's no instruction called ld1_step"
+  expect refusal("st1 [r1] = r3, 2147483648") == "line 1: 2147483648 isn't a signed 32-bit constant"
 }
 
 test "a load into the register that it steps is refused, whatever its guard and its step" {
   reason = "a load can't write the register that it steps"
   load = "{each("", "(p1) ")}ld{each(1, 2, 4, 8)} r1 = [r1], {each("8", "0", "-1", "r1", "r2")}"
-  expect complaint(load) == "line 1: {reason}"
-  expect complaint("mov r5 = 1; {load}") == "line 1: {reason}"
-  expect complaint("halt ;;\nld2 r7 = [r7], r2") == "line 2: {reason}"
+  expect refusal(load) == "line 1: {reason}"
+  expect refusal("mov r5 = 1; {load}") == "line 1: {reason}"
+  expect refusal("halt ;;\nld2 r7 = [r7], r2") == "line 2: {reason}"
 }
 
+const bad_guard =
+  "an instruction has at most one guard, which is one predicate in brackets, such as `(p1)`"
+
 test "a mistyped guard is shown how a guard is written" {
-  reason =
-    "an instruction has at most one guard, which is one predicate in brackets, such as `(p1)`"
   guard = each("(!p1)", "(p1", "()", "(p1 & p2)", "(p1) (p2)")
-  expect complaint("{guard} halt") == "line 1: {reason}"
+  expect refusal("{guard} halt") == "line 1: {bad_guard}"
   expect words("( p1 ) halt") == words("(p1) halt")
 }
 
 const guard_parts: List<Text> = ["(", ")", "p1", "p64", "!", "&"]
-
-const bad_guard =
-  "an instruction has at most one guard, which is one predicate in brackets, such as `(p1)`"
 
 // The right reason for `halt` with an opening bracket and these parts before it.
 fn reason_after_bracket(parts: [Text]) -> Text? {
@@ -320,17 +309,17 @@ test "whatever follows an opening bracket, the bracket isn't taken for an instru
     })
 
     expect refusal("halt\n({parts.join(" ")} halt")
-      == reason_after_bracket(parts).map(reason => BadAssembly { line: 2, reason })
+      == reason_after_bracket(parts).map(reason => "line 2: {reason}")
   }
 }
 
 test "of several mistakes, the first in the text is reported" {
-  expect complaint("mov r0 = 1\njump") == "line 1: r0 can't be written"
-  expect complaint("mov r0 = 1; jump") == "line 1: r0 can't be written"
-  expect complaint("cmp.eq p1, p1 = r1, r2\nmov r1 = r99")
+  expect refusal("mov r0 = 1\njump") == "line 1: r0 can't be written"
+  expect refusal("mov r0 = 1; jump") == "line 1: r0 can't be written"
+  expect refusal("cmp.eq p1, p1 = r1, r2\nmov r1 = r99")
     == "line 1: a comparison can't write one predicate twice"
 
-  expect complaint("ld8 r1 = [r1], 8 ;;\nhalt: mov r1 = 1")
+  expect refusal("ld8 r1 = [r1], 8 ;;\nhalt: mov r1 = 1")
     == "line 1: a load can't write the register that it steps"
 }
 
@@ -345,13 +334,13 @@ test "of several mistakes in one instruction, the first is reported" {
     ("st1 [r98] = r99", "r98 isn't a register, which would be r0 to r31"),
   )
 
-  expect complaint(source) == "line 1: {reason}"
+  expect refusal(source) == "line 1: {reason}"
 }
 
 test "a missing label is reported only if nothing else is wrong" {
-  expect complaint("br x\nmov r0 = 1") == "line 2: r0 can't be written"
-  expect complaint("br done ;;\nmov r0 = 1 ;;\ndone: jump") == "line 2: r0 can't be written"
-  expect complaint("br x ;;\nbr y") == "line 1: there's no label called x"
+  expect refusal("br x\nmov r0 = 1") == "line 2: r0 can't be written"
+  expect refusal("br done ;;\nmov r0 = 1 ;;\ndone: jump") == "line 2: r0 can't be written"
+  expect refusal("br x ;;\nbr y") == "line 1: there's no label called x"
 }
 
 // One of each kind but a missing label. Each is a mistake at the start of any group.
@@ -381,7 +370,7 @@ const valid: List<Text> = ["", "halt", "br top", "br end", "mov r1 = 1; (p1) ld1
 
 test "a text is refused for its first mistake, or else for its first missing label" (seed: u64) {
   var rng = random.new(seed), source = "top: ", line = 1
-  var first_mistake: BadAssembly? = none, first_missing: BadAssembly? = none
+  var first_mistake: Text? = none, first_missing: Text? = none
 
   // The text is checked as it grows, so that short ones with few mistakes are tried too.
   for number in 0..20 {
@@ -389,12 +378,11 @@ test "a text is refused for its first mistake, or else for its first missing lab
       0 => {
         mistake = mistakes[rng.below(mistakes.size)]
         alone = refusal(mistake) else panic("{mistake} assembles")
-        first_mistake = first_mistake else BadAssembly { ..alone, line }
+        first_mistake = first_mistake else alone.replace("line 1:", "line {line}:")
         source.add(mistake)
       }
       1 => {
-        reason = "there's no label called x{number}"
-        first_missing = first_missing else BadAssembly { line, reason }
+        first_missing = first_missing else "line {line}: there's no label called x{number}"
         source.add("br x{number}")
       }
       else => source.add(valid[rng.below(valid.size)])

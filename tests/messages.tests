@@ -1,16 +1,19 @@
 import predicore { Core }
 import ./helpers { Setup, core_for }
 
-fn refusal(bytes: [u8]) -> Text {
+fn refusal_of_bytes(bytes: [u8]) -> Text {
   _ = Core.new(bytes) catch bad { return "{bad}" }
   "none"
 }
 
 test "a refused program says where and why" {
-  expect refusal([0x21]) == "instruction 0 is missing or incomplete, so its group doesn't end"
-  expect refusal(u64(0x40a1).le_bytes()) == "instruction 0: a field that it doesn't use isn't zero"
-  expect refusal(u64(0x2_0000_00a0).le_bytes()) == "instruction 0 branches outside the program"
-  expect refusal(List.filled_by(56, at => if at % 8 == 0 { u8(0x21) } else { 0 }))
+  expect refusal_of_bytes([0x21])
+    == "instruction 0 is missing or incomplete, so its group doesn't end"
+  expect refusal_of_bytes(u64(0x40a1).le_bytes())
+    == "instruction 0: a field that it doesn't use isn't zero"
+  expect refusal_of_bytes(u64(0x2_0000_00a0).le_bytes())
+    == "instruction 0 branches outside the program"
+  expect refusal_of_bytes(List.filled_by(56, at => if at % 8 == 0 { u8(0x21) } else { 0 }))
     == "instruction 6: a group has at most 6 instructions"
 }
 
@@ -19,8 +22,8 @@ test "the bytes of a load into the register that it steps are refused" {
   mov = u64(0x0000_0001_0001_4001).le_bytes()      // mov r5 = 1
   load = u64(0x0000_0008_0400_4097).le_bytes()     // ld8 r1 = [r1], 8
   guarded = u64(0x0000_0000_0400_4194).le_bytes()  // (p1) ld1 r1 = [r1], 0
-  expect refusal(concat([mov, load])) == "instruction 1: {reason}"
-  expect refusal(guarded) == "instruction 0: {reason}"
+  expect refusal_of_bytes(concat([mov, load])) == "instruction 1: {reason}"
+  expect refusal_of_bytes(guarded) == "instruction 0: {reason}"
 }
 
 fn trap(source: Str) -> Text {
