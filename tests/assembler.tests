@@ -4,7 +4,7 @@
 import predicore { BadAssembly, Core, Counts, assemble }
 import random { Rng }
 import ./encoder { any_instruction }
-import ./helpers { finished }
+import ./helpers { finished, sample }
 
 fn words(source: Str) -> List<u64> { assemble(source).load_le64s(word => word) }
 
@@ -59,6 +59,17 @@ test "constants reach both ends of 32 bits" {
   expect words("mov r1 = -2147483648") == [0x8000_0000_0000_4081]
   expect words("mov r1 = 0x7fffffff") == [0x7fff_ffff_0000_4081]
   expect words("mov r1 = {each("2147483648", "-0x80000001", "0x", "1.5")}") fails BadAssembly { .. }
+}
+
+test "a number may have leading zeros, and its hexadecimal digits may be capitals" {
+  core = finished("mov r04 = 010; mov r5 = 0xFF", sample)
+  expect core.register(4) == 10 and core.register(5) == 255
+}
+
+test "a constant has no capital X, no underscore, no wrapping and no register in it" {
+  number = each("0X10", "1_000", "0xffffffff")
+  expect refusal("mov r4 = {number}") == "line 1: {number} isn't a signed 32-bit constant"
+  expect refusal("ld1 r4 = [r1 - r3]") == "line 1: -r3 isn't a signed 32-bit constant"
 }
 
 test "a carriage return ends a comment and an instruction" {
@@ -332,9 +343,18 @@ test "of several mistakes in one instruction, the first is reported" {
     ("cmp.eq p1, p1 = r99, 0", "a comparison can't write one predicate twice"),
     ("ld8 r1 = [r1], r99", "a load can't write the register that it steps"),
     ("st1 [r98] = r99", "r98 isn't a register, which would be r0 to r31"),
+    ("ld8 r1 = [r1 + 4], 8", "an address can't have both an offset and a step"),
+    ("ld8 r0 = [r0], 8", "r0 can't be written"),
+    ("ld1 r1 = [r99", "expected something like `[r2 + 8]`"),
+    ("st1 [r0] = r99, 1", "r99 isn't a register, which would be r0 to r31"),
   )
 
   expect refusal(source) == "line 1: {reason}"
+}
+
+test "a seventh instruction is refused for its group, ahead of its own mistake" {
+  expect refusal("{"halt; ".repeat(6)}jump")
+    == "line 1: a group has at most 6 instructions, so end it with ;;"
 }
 
 test "a missing label is reported only if nothing else is wrong" {

@@ -1,5 +1,5 @@
 import predicore { Core, Counts, Trap }
-import ./helpers { Setup, core_for, finished }
+import ./helpers { Setup, core_for, finished, sample }
 
 // Adds r1, r1 - 1 and so on down to 1, into r2.
 const triangle = """
@@ -14,6 +14,14 @@ test "a loop is mispredicted on its first pass and its last" {
     == Counts { cycles: 216, groups: 200, mispredictions: 2, useful: 399, wasted: 1 }
 
   expect core.counts.idle() == 216 * 6 - 400
+}
+
+test "a branch to the group below is never mispredicted" {
+  below = finished("br x ;; x: mov r4 = 1", sample).counts
+  expect below.cycles == 2 and below.mispredictions == 0
+
+  further = finished("br x ;; halt ;; x: mov r4 = 1", sample).counts
+  expect further.cycles == 10 and further.mispredictions == 1
 }
 
 test "the caller chooses the penalty" {

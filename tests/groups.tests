@@ -1,5 +1,5 @@
-import predicore { Counts, Trap }
-import ./helpers { Setup, core_for, finished }
+import predicore { Cause, Counts, Trap }
+import ./helpers { Setup, core_for, finished, registers_of, sample }
 
 const smallest = Int.min_value()
 const largest = Int.max_value()
@@ -53,12 +53,37 @@ test "dividing by zero traps only under a true guard, and undoes its whole group
   expect core.register(1) == 1 and core.next_group == 1 and core.counts.useful == 1
 }
 
+test "a bad address is reported ahead of an overlap, and a conflict ahead of a zero divisor" {
+  (source, cause) = each(
+    ("st1 [r0 + 15] = r2; st2 [r0 + 15] = r2", Cause.bad_address(15)),
+    ("mov r4 = 1; div r4 = r2, r0", Cause.conflict),
+  )
+
+  before = core_for(source, sample)
+  var core = copy before
+  expect core.run(1) fails Trap { group: 0, slot: 1, cause }
+  expect registers_of(core) == registers_of(before) and core.memory() == sample.memory
+  expect core.predicate_word() == 1 and core.next_group == 0 and core.counts == Counts {}
+}
+
 test "a run pauses at its limit, and can carry on" {
   var core = core_for("add r1 = r1, 1 ;;".repeat(3))
   expect core.run(0) == :paused and core.register(1) == 0
   expect core.run(2) == :paused and core.register(1) == 2
   expect core.run(1) == :halted and core.register(1) == 3
   expect core.run(1) == :halted and core.counts.cycles == 3
+}
+
+test "a copy of a core runs apart from the original" {
+  var original = core_for("st1 [r1] = r2, 1 ;; st1 [r1] = r2, 1", sample)
+  expect original.run(1) == :paused
+
+  var copied = copy original
+  expect copied.run(9) == :halted
+  expect copied.register(1) == 6 and copied.memory()[4..6] == [100, 100]
+  expect copied.counts.cycles == 2
+  expect original.next_group == 1 and original.register(1) == 5 and original.memory()[5] == 6
+  expect original.counts.cycles == 1
 }
 
 expect finished("").counts == Counts {}

@@ -1,7 +1,7 @@
 import predicore { Core, Counts, Latencies, Trap }
 import sim
 import tasks
-import ./helpers { Setup, core_for, finished, timing }
+import ./helpers { Setup, core_for, finished, sample, timing }
 
 // r2 is 100 and r3 is 7.
 const slow = Setup {
@@ -118,6 +118,14 @@ test "accumulating comparisons only wait for each other across groups" {
 test "the README's slow division costs less if it starts sooner" {
   expect timing("ld1 r1 = [r0] ;; add r5 = r1, 1 ;; div r4 = r2, r3", slow) == (24, [0, 2, 0, 19])
   expect timing("ld1 r1 = [r0]; div r4 = r2, r3 ;; add r5 = r1, 1", slow) == (20, [0, 2, 16])
+}
+
+test "the longest latency passes during the largest penalty" {
+  (penalty, cycles, stalls) = each((u16(65_535), 65_536, 0), (u16(0), 65_535, 65_534))
+  setup = Setup { ..sample, penalty, latencies: Latencies { div: 65_535 } }
+  core = finished("div r4 = r2, r3; halt ;; mov r5 = 1", setup)
+  expect core.register(4) == 14 and core.register(5) == 0 and core.counts.mispredictions == 1
+  expect core.counts.cycles == cycles and core.stalls_by_group == [0, 0, stalls]
 }
 
 test "a long stall is counted in one go" {

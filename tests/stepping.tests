@@ -1,12 +1,8 @@
 import predicore { Core, Counts, Latencies, Trap }
-import ./helpers { Setup, core_for, finished, timing }
-
-const one_to_sixteen: List<u8> = List.filled_by(16, at => u8(at + 1))
+import ./helpers { Setup, core_for, finished, one_to_sixteen, registers_of, sample, timing }
 
 // r1 is 4 and r2 is 99.
 const usual = Setup { registers: [4, 99], memory: one_to_sixteen }
-
-fn registers_of(core: Core) -> List<Int> { List.filled_by(32, n => core.register(u8(n))) }
 
 test "a stepping load takes one slot, and moves its pointer after it loads" {
   core = finished("ld2 r3 = [r1], 2", usual)
@@ -137,4 +133,12 @@ test "it waits for its step, but under a false guard it needs nothing and delays
   expect timing("mul r5 = r2, 0 ;; {stepper}", setup).1[1] == 8
   expect timing("mul r5 = r2, 0 ;; (p1) {stepper} ;; cmp.eq p0 = r1, r3", setup)
     == (9, [0, 0, 0, 6])
+}
+
+test "a store waits for a stepped pointer and a loaded value, and the end waits for its step" {
+  source = "st2 [r1] = r2, 2; ld2 r4 = [r1] ;; st2 [r1] = r4, -6"
+  core = finished(source, Setup { ..sample, latencies: Latencies { load: 3, other: 2 } })
+  expect core.register(1) == 0 and core.register(4) == 1541
+  expect core.memory()[4..8] == [100, 0, 5, 6]
+  expect core.counts.cycles == 5 and core.stalls_by_group == [0, 2, 1]
 }
