@@ -6,7 +6,7 @@ pub module
 // Programs come from outside, so every index and sum here and in the imports has to be proved.
 must only panic explicitly
 
-part steps, proofs/latencies
+part runs, proofs/latencies
 
 import ./assembler
 import ./instruction { register_count }
@@ -143,7 +143,7 @@ pub fn Core.new(
 }
 
 // Runs until the program halts or reaches its end, or pauses it after `max_groups` more groups.
-// Another call carries on from there, so `run(1)` is a single step.
+// Another call carries on from there, so `run(1)` goes one group at a time.
 pub fn Core.run(edit self, max_groups: Size) -> Status fails Trap {
   claim terminates
   claim never panics except [count_is_too_large]
@@ -173,7 +173,7 @@ pub fn Core.run(edit self, max_groups: Size) -> Status fails Trap {
     invariant @counts.groups == old @counts.groups + done
     invariant can_stall == (waits.longest(@latencies) > 1)
 
-    // Each pass is one step, and a trap leaves the loop before anything has changed.
+    // Each pass runs one group, and a trap leaves the loop before anything has changed.
     invariant reaches(old self, self, done)
 
     if @next_group == @groups.size { break }
@@ -217,7 +217,7 @@ pub fn Core.run(edit self, max_groups: Size) -> Status fails Trap {
 
     @next_group = next
 
-    // The prover needs the core's claims and the parts of a step one at a time.
+    // The prover needs the core's claims and the parts of `runs_one_group` one at a time.
     prove @counts.cycles == @counts.groups + @counts.stalls + @penalty * @counts.mispredictions
     prove @counts.stalls == @stalls_by_group.sum()
     prove waits.is_all_ready(@scoreboard, @counts.cycles + waits.longest(@latencies) - 1)
@@ -225,7 +225,7 @@ pub fn Core.run(edit self, max_groups: Size) -> Status fails Trap {
     prove @counts.cycles <= 65_536 * @counts.groups
     prove is_timed(before, self)
     prove stalls_as_needed(group, before, self)
-    prove is_step(before, self)
+    prove runs_one_group(before, self)
   }
 
   if @next_group < @groups.size { :paused } else { :halted }

@@ -1,4 +1,4 @@
-// Why two cores that differ only in their latencies stay in step. proved.stet states the rule.
+// Why two cores that differ only in their latencies stay alike. proved.stet states the rule.
 
 part of predicore
 
@@ -15,12 +15,18 @@ internal proof fn runs_agree(
   require reaches(a, a_end, a_count), reaches(b, b_end, b_count)
   decreases max(b_count, 0)
 
-  claim if a_count == b_count { differ_only_in_time(a_end, b_end) } else { can_step(a_end) }
+  claim if a_count == b_count {
+    differ_only_in_time(a_end, b_end)
+  } else {
+    can_run_next_group(a_end)
+  }
 
   if b_count <= 0 { return }
   if a_count < b_count {
     prove every b_last: Core {
-      if reaches(b, b_last, b_count - 1) and is_step(b_last, b_end) { can_step(a_end) }
+      if reaches(b, b_last, b_count - 1) and runs_one_group(b_last, b_end) {
+        can_run_next_group(a_end)
+      }
     } by {
       runs_agree(a, b, a_end, b_last, a_count, b_count - 1)
     }
@@ -28,21 +34,21 @@ internal proof fn runs_agree(
     prove every a_last: Core {
       every b_last: Core {
         if reaches(a, a_last, a_count - 1)
-            and is_step(a_last, a_end)
+            and runs_one_group(a_last, a_end)
             and reaches(b, b_last, b_count - 1)
-            and is_step(b_last, b_end) {
+            and runs_one_group(b_last, b_end) {
           differ_only_in_time(a_end, b_end)
         }
       }
     } by {
       runs_agree(a, b, a_last, b_last, a_count - 1, b_count - 1)
-      steps_agree(a_last, b_last, a_end, b_end)
+      one_group_agrees(a_last, b_last, a_end, b_end)
     }
   }
 }
 
-proof fn steps_agree(a: Core, b: Core, a_next: Core, b_next: Core) {
-  require differ_only_in_time(a, b), is_step(a, a_next), is_step(b, b_next)
+proof fn one_group_agrees(a: Core, b: Core, a_next: Core, b_next: Core) {
+  require differ_only_in_time(a, b), runs_one_group(a, a_next), runs_one_group(b, b_next)
 
   claim differ_only_in_time(a_next, b_next)
 
@@ -62,7 +68,7 @@ proof fn one_state_follows(slots: [program.Slot], before: State, one: State, oth
   }
 }
 
-internal spec fn can_step(core: Core) -> Bool {
+internal spec fn can_run_next_group(core: Core) -> Bool {
   group = core.groups.get(core.next_group) else return false
   rules.can_run(group.slots, core.state)
 }

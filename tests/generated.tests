@@ -123,7 +123,7 @@ fn trap_of(edit core: Core, max_groups: Size) -> Trap? {
 fn run_model(edit model: Model, max_groups: Size) -> Trap? {
   for _ in 0..max_groups {
     if model.next_group == model.groups.size { break }
-    if model.step() is some(trap) { return trap }
+    if model.run_group() is some(trap) { return trap }
   }
 
   none

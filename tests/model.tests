@@ -40,7 +40,7 @@ fn unsigned(n: Int) -> i128 {
 }
 
 // Runs one group, or returns its trap.
-pub fn Model.step(edit self) -> Trap? {
+pub fn Model.run_group(edit self) -> Trap? {
   words = copy @groups[@next_group]
   var writes = List<Write>()
   for slot, word in words {

@@ -97,7 +97,7 @@ test "a group that traps adds no stalls, and waits when it does run" {
   }
 }
 
-test "a pause waits for nothing, and the step that runs the last group waits for the end" {
+test "a pause waits for nothing, and the call that runs the last group waits for the end" {
   var core = core_for("div r1 = r2, r3 ;; mov r4 = 1", slow)
   expect core.run(1) == :paused and core.register(1) == 14 and core.counts.cycles == 1
   expect core.run(1) == :halted and core.stalls_by_group == [0, 0, 18]

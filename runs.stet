@@ -19,7 +19,7 @@ spec fn reaches(start: Core, end: Core, group_count: Int) -> Bool {
 
   if group_count <= 0 { return group_count == 0 and identical(start, end) }
   any previous: Core {
-    reaches(start, previous, group_count - 1) and is_step(previous, end)
+    reaches(start, previous, group_count - 1) and runs_one_group(previous, end)
   }
 }
 
@@ -33,7 +33,7 @@ internal spec fn stops_short_of(core: Core, total: Int) -> Bool {
 }
 
 // Whether the next group of `before` runs with no trap, and leaves `after`.
-spec fn is_step(before: Core, after: Core) -> Bool {
+spec fn runs_one_group(before: Core, after: Core) -> Bool {
   opaque
 
   group = before.groups.get(before.next_group) else return false
