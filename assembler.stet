@@ -125,7 +125,7 @@ fn Listing.word_for(self, statement: Statement) -> u64 fails Mistake {
   resolved.encode()
 }
 
-const word_bytes = ascii_set_where(c => c is 'a'..='z' | 'A'..='Z' | '0'..='9' | '_' | '.')
+const name_bytes = ascii_set_where(c => c is 'a'..='z' | 'A'..='Z' | '0'..='9' | '_' | '.')
 
 // Returns the name of the label that the text starts with, and what follows its colon. The name can
 // be anything with no space in it, even a colon, so that a bad one is reported whole.
@@ -141,7 +141,7 @@ fn cut_label(text: Str) -> (Str, Str)? {
 
 // Returns none if the name is allowed.
 fn why_not_a_label(name: Str) -> Text? {
-  if not name.bytes.all(c => word_bytes.has(c)) {
+  if not name.bytes.all(c => name_bytes.has(c)) {
     return "a name has only ASCII letters, digits, `_` and `.`"
   }
 
@@ -164,11 +164,11 @@ fn is_numbered(prefix: Str, name: Str) -> Bool {
   not digits.is_empty() and digits.bytes.all(c => c.is_digit())
 }
 
-// A token is a word, or any other single character that isn't a space.
+// A token is a name, a number, or any other single character that isn't a space.
 fn tokens_of(text: Str) -> List<Str> {
   var tokens = List<Str>(), rest = text.trim()
   while rest.bytes.decode_char(0) is some((_, char_size)) {
-    size = max(rest.bytes.skip(0, word_bytes), char_size)
+    size = max(rest.bytes.skip(0, name_bytes), char_size)
     tokens.push(rest[..size])
     rest = rest[size..].trim_start()
   }

@@ -5,23 +5,23 @@ import ./instruction { Instruction, Predicate, Register }
 import ./predicates { bit }
 import ./rules
 
-// Returns a word with the guard of each earlier instruction that contends with this one. The two
+// Sets the bit for the guard of each earlier instruction that contends with this one. The two
 // conflict if that guard is true when this one writes.
 pub fn rivals_of(later: Instruction, earlier: [Instruction]) -> u64 {
-  claim every word: u64 {
-    if rules.is_set(word, 0) {
-      ((result & word) != 0) == any other in earlier {
-        rules.share_a_target(other, later) and rules.is_active(other, word)
+  claim every predicate_bits: u64 {
+    if rules.is_set(predicate_bits, 0) {
+      ((result & predicate_bits) != 0) == any other in earlier {
+        rules.share_a_target(other, later) and rules.is_active(other, predicate_bits)
       }
     }
   }
 
   var rivals = u64(0)
   for at, other in earlier {
-    invariant every word: u64 {
-      if rules.is_set(word, 0) {
-        ((rivals & word) != 0) == any seen in earlier[..at] {
-          rules.share_a_target(seen, later) and rules.is_active(seen, word)
+    invariant every predicate_bits: u64 {
+      if rules.is_set(predicate_bits, 0) {
+        ((rivals & predicate_bits) != 0) == any seen in earlier[..at] {
+          rules.share_a_target(seen, later) and rules.is_active(seen, predicate_bits)
         }
       }
     }

@@ -306,8 +306,9 @@ spec fn is_store_of(store: Store, slot: Instruction, state: State) -> Bool {
 }
 
 // The rivals come first, since most slots have none that's true.
-fn is_in_conflict(slot: Slot, word: u64) -> Bool {
-  (slot.rivals & word) != 0 and predicates.is_true(word, conflicts.write_guard(slot.instruction))
+fn is_in_conflict(slot: Slot, predicate_bits: u64) -> Bool {
+  (slot.rivals & predicate_bits) != 0
+    and predicates.is_true(predicate_bits, conflicts.write_guard(slot.instruction))
 }
 
 fn checked_access(bytes: [u8], operation: Operation, address: Int, slot: Size) -> Access

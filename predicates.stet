@@ -1,4 +1,4 @@
-// The 64 predicates, kept in one word. Bit n is predicate n, and p0 is always true.
+// The 64 predicates, kept as the bits of one u64. Bit n is predicate n, and p0 is always true.
 
 import ./instruction { Instruction, Predicate, Relation }
 
@@ -6,13 +6,15 @@ pub const at_reset = u64(1)
 
 pub fn bit(predicate: Predicate) -> u64 { u64(1) << predicate }
 
-pub fn is_true(word: u64, predicate: Predicate) -> Bool { ((word >> predicate) & 1) == 1 }
-
-pub fn with_value(word: u64, predicate: Predicate, value: Bool) -> u64 {
-  if value { word | bit(predicate) } else { word & ~bit(predicate) }
+pub fn is_true(predicate_bits: u64, predicate: Predicate) -> Bool {
+  ((predicate_bits >> predicate) & 1) == 1
 }
 
-// What a group's comparisons do to the word. Changes are merged by OR, so their order is lost.
+pub fn with_value(predicate_bits: u64, predicate: Predicate, value: Bool) -> u64 {
+  if value { predicate_bits | bit(predicate) } else { predicate_bits & ~bit(predicate) }
+}
+
+// What a group's comparisons do to the bits. Changes are merged by OR, so their order is lost.
 pub data Changes { set: u64 = 0, cleared: u64 = 0 }
 
 pub fn Changes.merged(self, other: Changes) -> Changes {
@@ -20,7 +22,9 @@ pub fn Changes.merged(self, other: Changes) -> Changes {
 }
 
 // A comparison names p0 when it has no use for one of its results, so p0 ignores changes.
-pub fn Changes.applied_to(self, word: u64) -> u64 { (word & ~@cleared) | @set | bit(0) }
+pub fn Changes.applied_to(self, predicate_bits: u64) -> u64 {
+  (predicate_bits & ~@cleared) | @set | bit(0)
+}
 
 pub fn holds(relation: Relation, left: Int, right: Int) -> Bool {
   match relation {

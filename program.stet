@@ -15,11 +15,11 @@ pub data Slot { instruction: Instruction, rivals: u64 }
 pub type Group { pub readonly slots: List<Slot> } where 1 <= slots.size <= issue_width
   claim every slot in @slots { slot.instruction.flaw() is none }
   claim every at, slot in @slots {
-    every word: u64 {
-      if rules.is_set(word, 0) {
-        ((slot.rivals & word) != 0) == any earlier in 0..at {
+    every predicate_bits: u64 {
+      if rules.is_set(predicate_bits, 0) {
+        ((slot.rivals & predicate_bits) != 0) == any earlier in 0..at {
           rules.share_a_target(@slots[earlier].instruction, slot.instruction)
-            and rules.is_active(@slots[earlier].instruction, word)
+            and rules.is_active(@slots[earlier].instruction, predicate_bits)
         }
       }
     }

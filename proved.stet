@@ -113,13 +113,13 @@ pub proof fn wait_ignores_order(
   group: Group,
   reordered: Group,
   board: Scoreboard,
-  word: u64,
+  predicate_bits: u64,
   now: u64,
 ) {
   require is_permutation(instructions(group.slots), instructions(reordered.slots))
-  require rules.is_set(word, 0), waits.is_all_ready(board, now + 65_535)
+  require rules.is_set(predicate_bits, 0), waits.is_all_ready(board, now + 65_535)
 
-  claim board.wait_for(group, word, now) == board.wait_for(reordered, word, now)
+  claim board.wait_for(group, predicate_bits, now) == board.wait_for(reordered, predicate_bits, now)
 
   prove have_same_instructions(group.slots, reordered.slots)
 }

@@ -5,7 +5,9 @@ import ./instruction { Instruction, Predicate, register_count }
 import ./issue { Cause, Exit, State }
 import ./program { Slot }
 
-pub spec fn is_set(word: u64, predicate: Predicate) -> Bool { has_bit(word, predicate) }
+pub spec fn is_set(predicate_bits: u64, predicate: Predicate) -> Bool {
+  has_bit(predicate_bits, predicate)
+}
 
 pub spec fn is_enabled(slot: Instruction, state: State) -> Bool {
   is_set(state.predicates, slot.guard)
@@ -123,21 +125,21 @@ pub spec fn result_of(slot: Instruction, state: State) -> Int? {
 }
 
 // Whether two slots of one group can't both take effect, given the predicates.
-pub spec fn conflict(a: Instruction, b: Instruction, word: u64) -> Bool {
-  is_active(a, word) and is_active(b, word) and share_a_target(a, b)
+pub spec fn conflict(a: Instruction, b: Instruction, predicate_bits: u64) -> Bool {
+  is_active(a, predicate_bits) and is_active(b, predicate_bits) and share_a_target(a, b)
 }
 
-pub spec fn is_free_of_conflicts(slots: [Slot], word: u64) -> Bool {
+pub spec fn is_free_of_conflicts(slots: [Slot], predicate_bits: u64) -> Bool {
   every later, slot in slots {
     every earlier in 0..later {
-      not conflict(slots[earlier].instruction, slot.instruction, word)
+      not conflict(slots[earlier].instruction, slot.instruction, predicate_bits)
     }
   }
 }
 
 // A clearing comparison writes whatever its guard is.
-pub spec fn is_active(slot: Instruction, word: u64) -> Bool {
-  is_set(word, slot.guard) or slot.operation is :cmp_unc
+pub spec fn is_active(slot: Instruction, predicate_bits: u64) -> Bool {
+  is_set(predicate_bits, slot.guard) or slot.operation is :cmp_unc
 }
 
 pub spec fn share_a_target(a: Instruction, b: Instruction) -> Bool {

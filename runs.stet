@@ -82,13 +82,15 @@ spec fn is_timed(before: Core, after: Core) -> Bool {
 spec fn stalls_as_needed(group: Group, before: Core, after: Core) -> Bool {
   end = before.groups.size
   if before.next_group >= end or after.groups.size != end { return false }
-  word = before.state.predicates
+  predicate_bits = before.state.predicates
   stalls = after.stalls_by_group[before.next_group] - before.stalls_by_group[before.next_group]
   last_stalls = after.stalls_by_group[end] - before.stalls_by_group[end]
   issued = before.counts.cycles + stalls
-  waits.is_its_wait(group.slots, word, before.scoreboard, before.counts.cycles, stalls)
-    and waits.results_are_due(group.slots, word, before.latencies, issued, after.scoreboard)
-    and waits.rest_is_kept(group.slots, word, before.scoreboard, after.scoreboard)
+  waits.is_its_wait(group.slots, predicate_bits, before.scoreboard, before.counts.cycles, stalls)
+    and waits.results_are_due(
+      group.slots, predicate_bits, before.latencies, issued, after.scoreboard,
+    )
+    and waits.rest_is_kept(group.slots, predicate_bits, before.scoreboard, after.scoreboard)
     and (if after.next_group == end {
       waits.is_final_wait(after.scoreboard, after.counts.cycles - last_stalls, last_stalls)
     } else {

@@ -31,28 +31,28 @@ pub fn Scoreboard.new() -> Scoreboard {
   Scoreboard { registers: [0; register_count], predicates: [0; predicate_count] }
 }
 
-// How long a group waits, if it could otherwise issue in cycle `now`. `word` has the predicates as
-// they were before the group.
-pub fn Scoreboard.wait_for(self, group: Group, word: u64, now: u64) -> Int {
-  proved require rules.is_set(word, 0), waits.is_all_ready(self, now + 65_535)
+// How long a group waits, if it could otherwise issue in cycle `now`. `predicate_bits` are as they
+// were before the group.
+pub fn Scoreboard.wait_for(self, group: Group, predicate_bits: u64, now: u64) -> Int {
+  proved require rules.is_set(predicate_bits, 0), waits.is_all_ready(self, now + 65_535)
 
-  claim waits.is_its_wait(group.slots, word, self, now, result)
+  claim waits.is_its_wait(group.slots, predicate_bits, self, now, result)
 
   var ready = now
   for index, entry in group.slots {
     // No wait is longer than the longest latency, so it fits in an Int.
     invariant now <= ready <= now + 65_535
-    invariant waits.is_its_wait(group.slots[..index], word, self, now, ready - now)
+    invariant waits.is_its_wait(group.slots[..index], predicate_bits, self, now, ready - now)
 
     // A field that an instruction doesn't use names r0 or p0, which are always ready.
     slot = entry.instruction
     ready = max(ready, @predicates[slot.guard])
-    if is_true(word, slot.guard) {
+    if is_true(predicate_bits, slot.guard) {
       ready = max(ready, max(@registers[slot.left], @registers[slot.right]))
       ready = max(ready, @registers[slot.register])
     }
 
-    if is_true(word, write_guard(slot)) {
+    if is_true(predicate_bits, write_guard(slot)) {
       ready = max(ready, max(@predicates[slot.first], @predicates[slot.second]))
     }
   }
@@ -73,18 +73,25 @@ pub fn Scoreboard.wait_for_all(self, now: u64) -> Int {
 }
 
 // Records when the results of a group that issues in cycle `now` will be ready.
-pub fn Scoreboard.record(edit self, group: Group, word: u64, now: u64, latencies: Latencies) {
-  proved require rules.is_set(word, 0), rules.is_free_of_conflicts(group.slots, word)
+pub fn Scoreboard.record(
+  edit self,
+  group: Group,
+  predicate_bits: u64,
+  now: u64,
+  latencies: Latencies,
+) {
+  proved require rules.is_set(predicate_bits, 0),
+    rules.is_free_of_conflicts(group.slots, predicate_bits)
   proved require now <= Int.max_value()
 
-  claim waits.results_are_due(group.slots, word, latencies, now, self)
-  claim waits.rest_is_kept(group.slots, word, old self, self)
+  claim waits.results_are_due(group.slots, predicate_bits, latencies, now, self)
+  claim waits.rest_is_kept(group.slots, predicate_bits, old self, self)
 
   for index, entry in group.slots {
-    invariant waits.results_are_due(group.slots[..index], word, latencies, now, self)
+    invariant waits.results_are_due(group.slots[..index], predicate_bits, latencies, now, self)
 
     slot = entry.instruction
-    if not is_true(word, write_guard(slot)) { continue }
+    if not is_true(predicate_bits, write_guard(slot)) { continue }
     ready = now + u64(latency_of(slot.operation, latencies))
     match slot.operation.kind {
       :compute => @registers[slot.register] = ready

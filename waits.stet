@@ -1,62 +1,70 @@
 // The words for the claims on latencies and stalls. Like rules.stet, none of this is compiled, and
-// it calls none of the code that it judges. `word` has the predicates from before the group.
+// it calls none of the code that it judges. `predicate_bits` are from before the group.
 
 import ./instruction { Instruction, Predicate, Register }
 import ./program { Slot }
 import ./rules
 import ./scoreboard { Latencies, Scoreboard }
 
-spec fn reads_register(slot: Instruction, word: u64, register: Register) -> Bool {
-  rules.is_set(word, slot.guard)
+spec fn reads_register(slot: Instruction, predicate_bits: u64, register: Register) -> Bool {
+  rules.is_set(predicate_bits, slot.guard)
     and slot.operation.kind is not :branch | :halt
     and (register == slot.left
       or slot.right_is_register and register == slot.right
       or slot.operation.kind is :store and register == slot.register)
 }
 
-pub spec fn writes_register(slot: Instruction, word: u64, register: Register) -> Bool {
-  rules.is_set(word, slot.guard)
+pub spec fn writes_register(slot: Instruction, predicate_bits: u64, register: Register) -> Bool {
+  rules.is_set(predicate_bits, slot.guard)
     and (rules.has_result_in(slot, register) or rules.steps_register(slot, register))
 }
 
 // What the comparison's test finds doesn't matter.
-pub spec fn writes_predicate(slot: Instruction, word: u64, predicate: Predicate) -> Bool {
-  rules.is_active(slot, word)
+pub spec fn writes_predicate(slot: Instruction, predicate_bits: u64, predicate: Predicate) -> Bool {
+  rules.is_active(slot, predicate_bits)
     and slot.operation.kind is :compare
     and predicate != 0
     and (predicate == slot.first or predicate == slot.second)
 }
 
 // Whether all that this instruction needs is ready in that cycle.
-pub spec fn has_its_needs(slot: Instruction, word: u64, board: Scoreboard, cycle: Int) -> Bool {
+pub spec fn has_its_needs(
+  slot: Instruction,
+  predicate_bits: u64,
+  board: Scoreboard,
+  cycle: Int,
+) -> Bool {
   has_registers = every register: Register {
-    if reads_register(slot, word, register) or writes_register(slot, word, register) {
+    if reads_register(slot, predicate_bits, register)
+        or writes_register(slot, predicate_bits, register) {
       board.registers[register] <= cycle
     }
   }
 
   has_registers and every predicate: Predicate {
-    if predicate == slot.guard or writes_predicate(slot, word, predicate) {
+    if predicate == slot.guard or writes_predicate(slot, predicate_bits, predicate) {
       board.predicates[predicate] <= cycle
     }
   }
 }
 
-pub spec fn can_issue(slots: [Slot], word: u64, board: Scoreboard, cycle: Int) -> Bool {
-  every slot in slots { has_its_needs(slot.instruction, word, board, cycle) }
+pub spec fn can_issue(slots: [Slot], predicate_bits: u64, board: Scoreboard, cycle: Int) -> Bool {
+  every slot in slots {
+    has_its_needs(slot.instruction, predicate_bits, board, cycle)
+  }
 }
 
 // Whether that many stalls from `now` reach the first cycle in which the group can issue.
 pub spec fn is_its_wait(
   slots: [Slot],
-  word: u64,
+  predicate_bits: u64,
   board: Scoreboard,
   now: Int,
   stalls: Int,
 ) -> Bool {
   stalls >= 0
-    and can_issue(slots, word, board, now + stalls)
-    and (stalls == 0 or not can_issue(slots, word, board, now + stalls - 1))
+    and can_issue(slots, predicate_bits, board, now + stalls)
+    and (stalls == 0 or not can_issue(slots, predicate_bits, board, now + stalls - 1))
 }
 
 pub spec fn is_all_ready(board: Scoreboard, cycle: Int) -> Bool {
@@ -89,7 +97,7 @@ pub spec fn longest(latencies: Latencies) -> Int {
 // later. No group can issue before the next cycle, so an earlier time is as good as that one.
 pub spec fn results_are_due(
   slots: [Slot],
-  word: u64,
+  predicate_bits: u64,
   latencies: Latencies,
   issued: Int,
   board: Scoreboard,
@@ -98,13 +106,13 @@ pub spec fn results_are_due(
   every slot in slots {
     due = issued + latency_of(slot.instruction, latencies)
     (every register: Register {
-      if writes_register(slot.instruction, word, register) {
+      if writes_register(slot.instruction, predicate_bits, register) {
         max(Int(board.registers[register]), issued + 1)
           == if rules.steps_register(slot.instruction, register) { step_due } else { due }
       }
     })
       and every predicate: Predicate {
-        if writes_predicate(slot.instruction, word, predicate) {
+        if writes_predicate(slot.instruction, predicate_bits, predicate) {
           max(Int(board.predicates[predicate]), issued + 1) == due
         }
       }
@@ -112,13 +120,19 @@ pub spec fn results_are_due(
 }
 
 // Whether all that the group doesn't write is ready when it would have been.
-pub spec fn rest_is_kept(slots: [Slot], word: u64, before: Scoreboard, after: Scoreboard) -> Bool {
+pub spec fn rest_is_kept(
+  slots: [Slot],
+  predicate_bits: u64,
+  before: Scoreboard,
+  after: Scoreboard,
+) -> Bool {
   (every register: Register {
     after.registers[register] == before.registers[register]
-      or any slot in slots { writes_register(slot.instruction, word, register) }
+      or any slot in slots { writes_register(slot.instruction, predicate_bits, register) }
   })
     and every predicate: Predicate {
-      after.predicates[predicate] == before.predicates[predicate]
-        or any slot in slots { writes_predicate(slot.instruction, word, predicate) }
+      after.predicates[predicate] == before.predicates[predicate] or any slot in slots {
+        writes_predicate(slot.instruction, predicate_bits, predicate)
+      }
     }
 }

@@ -415,7 +415,7 @@ test "a text is refused for its first mistake, or else for its first missing lab
   }
 }
 
-// A word with a `|` in it has a right spelling, and then a wrong one.
+// A token with a `|` in it has a right spelling, and then a wrong one.
 const forms: List<Text> = [
   "( p1|p64 ) mov|move r1|r0 = 1|r99",
   "add r1|r0 = r2|r98 , 1|0x",
@@ -431,11 +431,11 @@ const forms: List<Text> = [
   "st1 [ r1|r0 ] = r2 , 1|r99",
 ]
 
-// Spells the words wrongly whose bits are set.
+// Spells the tokens wrongly whose bits are set.
 fn spelled(form: Str, wrong: Int) -> Text {
   var text = ""
-  for at, word in form.words().list() {
-    (right, mistaken) = word.cut('|')
+  for at, token in form.words().list() {
+    (right, mistaken) = token.cut('|')
     text.add(if ((wrong >> at) & 1) == 1 { mistaken else right } else { right })
     text.add(" ")
   }
@@ -443,15 +443,15 @@ fn spelled(form: Str, wrong: Int) -> Text {
   text
 }
 
-test "an instruction with several wrong words is refused as it is with just the first" {
+test "an instruction with several wrong tokens is refused as it is with just the first" {
   form = each(forms)
-  words = form.words().list()
+  tokens = form.words().list()
   expect refusal(spelled(form, 0)) is none
-  for first, word in words {
-    if not word.has('|') { continue }
+  for first, token in tokens {
+    if not token.has('|') { continue }
     alone = refusal(spelled(form, 1 << first))
     expect alone is not none
-    for later in 0..1 << (words.size - first - 1) {
+    for later in 0..1 << (tokens.size - first - 1) {
       expect refusal(spelled(form, (2 * later + 1) << first)) == alone
     }
   }

@@ -13,7 +13,7 @@ fn registers_after_setting(register: Register, value: Int) -> List<Int> {
 }
 
 // All the other predicates start as the opposite of `value`, apart from p0.
-fn word_after_setting(predicate: Predicate, value: Bool) -> u64 {
+fn bits_after_setting(predicate: Predicate, value: Bool) -> u64 {
   tasks.isolated(() => {
     var core = core_for("")
     for n in 1..64 { core.set_predicate(u8(n), not value) }
@@ -29,7 +29,7 @@ test "setting r0 panics, even to zero" {
 
 test "setting p0 panics, even to true" {
   sim.allow_panics(1)
-  expect word_after_setting(0, each(false, true)) fails tasks.StopReport { reason: :panic, .. }
+  expect bits_after_setting(0, each(false, true)) fails tasks.StopReport { reason: :panic, .. }
 }
 
 test "setting any other register changes just that one" {
@@ -40,6 +40,6 @@ test "setting any other register changes just that one" {
 
 test "setting any other predicate changes just its bit" {
   predicate = u8(each(1..64))
-  expect word_after_setting(predicate, true) == (u64(1) << predicate) + 1
-  expect word_after_setting(predicate, false) == ~(u64(1) << predicate)
+  expect bits_after_setting(predicate, true) == (u64(1) << predicate) + 1
+  expect bits_after_setting(predicate, false) == ~(u64(1) << predicate)
 }
