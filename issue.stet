@@ -23,7 +23,8 @@ pub Cause is Shown {
   }
 }
 
-pub data Fault { slot: Size, cause: Cause }
+// `at` is the number of the slot at fault.
+pub data Fault { at: Size, cause: Cause }
 
 // What the core needs to know about a group that has run.
 pub data Issued { wasted: Size, exit: Exit }
@@ -53,11 +54,11 @@ pub inline fn run_group(edit state: State, group: Group, edit scratch: Scratch) 
 
   // A group traps exactly when it has a reason to, and names the first slot that gives it one.
   claim succeeds == rules.can_run(group.slots, before)
-  claim if fails Fault { slot: at, cause } { rules.is_first_fault(group.slots, before, at, cause) }
+  claim if fails Fault { at, cause } { rules.is_first_fault(group.slots, before, at, cause) }
 
   // A group never runs if two of its writes conflict, and a conflict is only reported if they do.
   claim if succeeds { rules.is_free_of_conflicts(group.slots, before.predicates) }
-  claim if fails Fault { slot: at, cause: :conflict } {
+  claim if fails Fault { at, cause: :conflict } {
     any earlier in 0..at {
       rules.conflict(
         group.slots[earlier].instruction,
@@ -69,7 +70,7 @@ pub inline fn run_group(edit state: State, group: Group, edit scratch: Scratch) 
 
   // The same goes for stores that overlap, so one with a false guard can't make another trap.
   claim if succeeds { rules.is_free_of_overlaps(group.slots, before) }
-  claim if fails Fault { slot: at, cause: :overlapping_stores } {
+  claim if fails Fault { at, cause: :overlapping_stores } {
     any earlier in 0..at {
       rules.overlap(group.slots[earlier].instruction, group.slots[at].instruction, before)
     }
@@ -101,16 +102,14 @@ pub inline fn run_group(edit state: State, group: Group, edit scratch: Scratch) 
   claim if fails { identical(state, before) }
 
   // A slot with a false guard never traps, unless it's a clearing comparison in a conflict.
-  claim if fails Fault { slot: at, cause } {
+  claim if fails Fault { at, cause } {
     at < group.slots.size
       and (rules.is_enabled(group.slots[at].instruction, before)
         or group.slots[at].instruction.operation is :cmp_unc and cause is :conflict)
   }
 
   // Nor does any other slot trap without a reason.
-  claim if fails Fault { slot: at, cause } {
-    rules.deserves(group.slots[at].instruction, before, cause)
-  }
+  claim if fails Fault { at, cause } { rules.deserves(group.slots[at].instruction, before, cause) }
 
   // A byte or a register only changes if a slot with a true guard writes to it.
   claim state.memory.size == before.memory.size
@@ -131,68 +130,66 @@ pub inline fn run_group(edit state: State, group: Group, edit scratch: Scratch) 
   edit stores = scratch.stores
   var write_count = 0, store_count = 0, wasted = 0
   var changes = Changes {}, exit = Exit.fall_through
-  for index, entry in group.slots {
-    invariant every slot in group.slots[..index] { not rules.traps_alone(slot.instruction, before) }
-    invariant rules.is_free_of_conflicts(group.slots[..index], before.predicates)
+  for at, slot in group.slots {
+    invariant every done in group.slots[..at] { not rules.traps_alone(done.instruction, before) }
+    invariant rules.is_free_of_conflicts(group.slots[..at], before.predicates)
     invariant every predicate: Predicate {
-      rules.is_set(changes.set, predicate) == any slot in group.slots[..index] {
-        rules.gives(slot.instruction, before, predicate, true)
-      }
+      rules.is_set(changes.set, predicate)
+        == any done in group.slots[..at] { rules.gives(done.instruction, before, predicate, true) }
     }
 
     invariant every predicate: Predicate {
-      rules.is_set(changes.cleared, predicate) == any slot in group.slots[..index] {
-        rules.gives(slot.instruction, before, predicate, false)
-      }
+      rules.is_set(changes.cleared, predicate)
+        == any done in group.slots[..at] { rules.gives(done.instruction, before, predicate, false) }
     }
 
     invariant every write in writes[..write_count] {
-      any slot in group.slots[..index] { is_write_of(write, slot.instruction, before) }
+      any done in group.slots[..at] { is_write_of(write, done.instruction, before) }
     }
 
-    invariant every slot in group.slots[..index] {
-      if rules.writes_register(slot.instruction, before, slot.instruction.register) {
-        any write in writes[..write_count] { write.register == slot.instruction.register }
+    invariant every done in group.slots[..at] {
+      if rules.writes_register(done.instruction, before, done.instruction.register) {
+        any write in writes[..write_count] { write.register == done.instruction.register }
       }
     }
 
-    invariant every slot in group.slots[..index] {
-      if rules.writes_register(slot.instruction, before, slot.instruction.left) {
-        any write in writes[..write_count] { write.register == slot.instruction.left }
+    invariant every done in group.slots[..at] {
+      if rules.writes_register(done.instruction, before, done.instruction.left) {
+        any write in writes[..write_count] { write.register == done.instruction.left }
       }
     }
 
     invariant every store in stores[..store_count] {
-      any slot in group.slots[..index] { is_store_of(store, slot.instruction, before) }
+      any done in group.slots[..at] { is_store_of(store, done.instruction, before) }
     }
 
     // The waiting stores are inside the memory and apart, so each can land whole.
     invariant (every store in stores[..store_count] { store.access.end() <= state.memory.size })
       and are_apart(stores[..store_count])
 
-    invariant rules.is_free_of_overlaps(group.slots[..index], before)
-    invariant every slot in group.slots[..index] {
-      if rules.is_enabled(slot.instruction, before) and slot.instruction.operation.kind is :store {
-        any store in stores[..store_count] { is_store_of(store, slot.instruction, before) }
+    invariant rules.is_free_of_overlaps(group.slots[..at], before)
+    invariant every done in group.slots[..at] {
+      if rules.is_enabled(done.instruction, before) and done.instruction.operation.kind is :store {
+        any store in stores[..store_count] { is_store_of(store, done.instruction, before) }
       }
     }
 
-    slot = entry.instruction
-    if is_in_conflict(entry, state.predicates) { fail Fault { slot: index, cause: :conflict } }
-    if not predicates.is_true(state.predicates, slot.guard) {
-      changes = changes.merged(predicates.when_disabled(slot))
+    instruction = slot.instruction
+    if is_in_conflict(slot, state.predicates) { fail Fault { at, cause: :conflict } }
+    if not predicates.is_true(state.predicates, instruction.guard) {
+      changes = changes.merged(predicates.when_disabled(instruction))
       wasted += 1
       continue
     }
 
-    left = state.registers[slot.left]
-    right = state.registers[slot.right] +% Int(slot.constant)
-    value = match slot.operation {
+    left = state.registers[instruction.left]
+    right = state.registers[instruction.right] +% Int(instruction.constant)
+    value = match instruction.operation {
       :add => left +% right
       :sub => left -% right
       :mul => left *% right
-      :div => quotient(left, right) else fail Fault { slot: index, cause: :divide_by_zero }
-      :rem => remainder(left, right) else fail Fault { slot: index, cause: :divide_by_zero }
+      :div => quotient(left, right) else fail Fault { at, cause: :divide_by_zero }
+      :rem => remainder(left, right) else fail Fault { at, cause: :divide_by_zero }
       :bit_and => left & right
       :bit_or => left | right
       :xor => left ^ right
@@ -200,33 +197,33 @@ pub inline fn run_group(edit state: State, group: Group, edit scratch: Scratch) 
       :shr => Int.wrap(u64.wrap(left) >> (right & 63))
       :sar => left >> (right & 63)
       :ld1 | :ld2 | :ld4 | :ld8 => {
-        checked_access(state.memory, slot.operation, left +% right, index).load(state.memory)
+        checked_access(state.memory, instruction.operation, left +% right, at).load(state.memory)
       }
       :ld1_step | :ld2_step | :ld4_step | :ld8_step => {
-        writes[write_count] = RegisterWrite { register: slot.left, value: left +% right }
+        writes[write_count] = RegisterWrite { register: instruction.left, value: left +% right }
         write_count += 1
-        checked_access(state.memory, slot.operation, left, index).load(state.memory)
+        checked_access(state.memory, instruction.operation, left, at).load(state.memory)
       }
       :st1 | :st2 | :st4 | :st8 => {
         stores[store_count] =
-          checked_store(state, slot, left +% right, stores[..store_count], index)
+          checked_store(state, instruction, left +% right, stores[..store_count], at)
         store_count += 1
         continue
       }
       :st1_step | :st2_step | :st4_step | :st8_step => {
-        stores[store_count] = checked_store(state, slot, left, stores[..store_count], index)
+        stores[store_count] = checked_store(state, instruction, left, stores[..store_count], at)
         store_count += 1
-        writes[write_count] = RegisterWrite { register: slot.left, value: left +% right }
+        writes[write_count] = RegisterWrite { register: instruction.left, value: left +% right }
         write_count += 1
         continue
       }
       :cmp | :cmp_unc | :cmp_and | :cmp_or => {
-        passed = predicates.holds(slot.relation, left, right)
-        changes = changes.merged(predicates.when_enabled(slot, passed))
+        passed = predicates.holds(instruction.relation, left, right)
+        changes = changes.merged(predicates.when_enabled(instruction, passed))
         continue
       }
       :br => {
-        exit = :jump(slot.target())
+        exit = :jump(instruction.target())
         continue
       }
       :halt => {
@@ -235,8 +232,8 @@ pub inline fn run_group(edit state: State, group: Group, edit scratch: Scratch) 
       }
     }
 
-    prove rules.result_of(slot, before) == value
-    writes[write_count] = RegisterWrite { register: slot.register, value }
+    prove rules.result_of(instruction, before) == value
+    writes[write_count] = RegisterWrite { register: instruction.register, value }
     write_count += 1
   }
 
@@ -291,18 +288,20 @@ spec fn are_apart(stores: [Store]) -> Bool {
   }
 }
 
-spec fn is_write_of(write: RegisterWrite, slot: Instruction, state: State) -> Bool {
-  rules.is_enabled(slot, state)
-    and (rules.has_result_in(slot, write.register) and rules.result_of(slot, state) == write.value
-      or rules.steps_register(slot, write.register) and rules.sum_of(slot, state) == write.value)
+spec fn is_write_of(write: RegisterWrite, instruction: Instruction, state: State) -> Bool {
+  rules.is_enabled(instruction, state)
+    and (rules.has_result_in(instruction, write.register)
+        and rules.result_of(instruction, state) == write.value
+      or rules.steps_register(instruction, write.register)
+        and rules.sum_of(instruction, state) == write.value)
 }
 
-spec fn is_store_of(store: Store, slot: Instruction, state: State) -> Bool {
-  rules.is_enabled(slot, state)
-    and slot.operation.kind is :store
-    and store.access.address == rules.address_of(slot, state)
-    and store.access.width == rules.access_size(slot)
-    and store.value == state.registers[slot.register]
+spec fn is_store_of(store: Store, instruction: Instruction, state: State) -> Bool {
+  rules.is_enabled(instruction, state)
+    and instruction.operation.kind is :store
+    and store.access.address == rules.address_of(instruction, state)
+    and store.access.width == rules.access_size(instruction)
+    and store.value == state.registers[instruction.register]
 }
 
 // The rivals come first, since most slots have none that's true.
@@ -311,12 +310,11 @@ fn is_in_conflict(slot: Slot, predicate_bits: u64) -> Bool {
     and predicates.is_true(predicate_bits, conflicts.write_guard(slot.instruction))
 }
 
-fn checked_access(bytes: [u8], operation: Operation, address: Int, slot: Size) -> Access
-    fails Fault {
+fn checked_access(bytes: [u8], operation: Operation, address: Int, at: Size) -> Access fails Fault {
   require operation.kind is :load | :store
 
   memory.access(bytes, address, memory.width_of(operation))
-    else fail Fault { slot, cause: :bad_address(address) }
+    else fail Fault { at, cause: :bad_address(address) }
 }
 
 inline fn checked_store(
@@ -324,13 +322,13 @@ inline fn checked_store(
   store: Instruction,
   address: Int,
   earlier: [Store],
-  slot: Size,
+  at: Size,
 ) -> Store fails Fault {
   require store.operation.kind is :store
 
-  access = checked_access(state.memory, store.operation, address, slot)
+  access = checked_access(state.memory, store.operation, address, at)
   if earlier.any(other => other.access.overlaps(access)) {
-    fail Fault { slot, cause: :overlapping_stores }
+    fail Fault { at, cause: :overlapping_stores }
   }
 
   Store { access, value: state.registers[store.register] }

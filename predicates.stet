@@ -62,7 +62,7 @@ pub fn when_enabled(comparison: Instruction, passed: Bool) -> Changes {
 }
 
 // The changes of any instruction whose guard is false. Only a clearing comparison has some.
-pub fn when_disabled(slot: Instruction) -> Changes {
-  if slot.operation is not :cmp_unc { return Changes {} }
-  Changes { cleared: bit(slot.first) | bit(slot.second) }
+pub fn when_disabled(instruction: Instruction) -> Changes {
+  if instruction.operation is not :cmp_unc { return Changes {} }
+  Changes { cleared: bit(instruction.first) | bit(instruction.second) }
 }

@@ -181,7 +181,7 @@ pub fn Core.run(edit self, max_groups: Size) -> Status fails Trap {
     guards = @state.predicates
     spec before = self
     issued = issue.run_group(edit @state, group, edit scratch) catch fault {
-      fail Trap { group: @next_group, slot: fault.slot, cause: fault.cause }
+      fail Trap { group: @next_group, slot: fault.at, cause: fault.cause }
     }
 
     // Waiting can't change what a group does, so it's worked out once the group hasn't trapped.

@@ -9,32 +9,34 @@ pub spec fn is_set(predicate_bits: u64, predicate: Predicate) -> Bool {
   has_bit(predicate_bits, predicate)
 }
 
-pub spec fn is_enabled(slot: Instruction, state: State) -> Bool {
-  is_set(state.predicates, slot.guard)
+pub spec fn is_enabled(instruction: Instruction, state: State) -> Bool {
+  is_set(state.predicates, instruction.guard)
 }
 
-pub spec fn left_of(slot: Instruction, state: State) -> Int { state.registers[slot.left] }
-
-pub spec fn right_of(slot: Instruction, state: State) -> Int {
-  Int.wrap(state.registers[slot.right] + Int(slot.constant))
+pub spec fn left_of(instruction: Instruction, state: State) -> Int {
+  state.registers[instruction.left]
 }
 
-pub spec fn sum_of(slot: Instruction, state: State) -> Int {
-  Int.wrap(left_of(slot, state) + right_of(slot, state))
+pub spec fn right_of(instruction: Instruction, state: State) -> Int {
+  Int.wrap(state.registers[instruction.right] + Int(instruction.constant))
+}
+
+pub spec fn sum_of(instruction: Instruction, state: State) -> Int {
+  Int.wrap(left_of(instruction, state) + right_of(instruction, state))
 }
 
 // Whether this is a load or a store that steps its pointer, which is its left operand.
-pub spec fn steps(slot: Instruction) -> Bool {
-  slot.operation is :ld1_step | :ld2_step | :ld4_step | :ld8_step
-    or slot.operation is :st1_step | :st2_step | :st4_step | :st8_step
+pub spec fn steps(instruction: Instruction) -> Bool {
+  instruction.operation is :ld1_step | :ld2_step | :ld4_step | :ld8_step
+    or instruction.operation is :st1_step | :st2_step | :st4_step | :st8_step
 }
 
-pub spec fn address_of(slot: Instruction, state: State) -> Int {
-  if steps(slot) { left_of(slot, state) } else { sum_of(slot, state) }
+pub spec fn address_of(instruction: Instruction, state: State) -> Int {
+  if steps(instruction) { left_of(instruction, state) } else { sum_of(instruction, state) }
 }
 
-pub spec fn access_size(slot: Instruction) -> Int {
-  match slot.operation {
+pub spec fn access_size(instruction: Instruction) -> Int {
+  match instruction.operation {
     :ld1 | :st1 | :ld1_step | :st1_step => 1
     :ld2 | :st2 | :ld2_step | :st2_step => 2
     :ld4 | :st4 | :ld4_step | :st4_step => 4
@@ -43,21 +45,21 @@ pub spec fn access_size(slot: Instruction) -> Int {
   }
 }
 
-pub spec fn is_inside_memory(slot: Instruction, state: State) -> Bool {
-  0 <= address_of(slot, state) <= state.memory.size - access_size(slot)
+pub spec fn is_inside_memory(instruction: Instruction, state: State) -> Bool {
+  0 <= address_of(instruction, state) <= state.memory.size - access_size(instruction)
 }
 
 // Whether this is a store with a true guard, and the address is one of its bytes.
-pub spec fn stores_to(slot: Instruction, state: State, address: Int) -> Bool {
-  start = address_of(slot, state)
-  is_enabled(slot, state)
-    and slot.operation.kind is :store
-    and start <= address < start + access_size(slot)
+pub spec fn stores_to(instruction: Instruction, state: State, address: Int) -> Bool {
+  start = address_of(instruction, state)
+  is_enabled(instruction, state)
+    and instruction.operation.kind is :store
+    and start <= address < start + access_size(instruction)
 }
 
 // The byte that a store puts at one of its addresses.
-pub spec fn stored_byte(slot: Instruction, state: State, address: Int) -> u8? {
-  byte_in(state.registers[slot.register], address - address_of(slot, state))
+pub spec fn stored_byte(instruction: Instruction, state: State, address: Int) -> u8? {
+  byte_in(state.registers[instruction.register], address - address_of(instruction, state))
 }
 
 // One of a number's eight bytes, counting from the lowest.
@@ -83,28 +85,28 @@ pub spec fn is_free_of_overlaps(slots: [Slot], state: State) -> Bool {
 }
 
 // Whether this is arithmetic or a load whose result goes to the register.
-pub spec fn has_result_in(slot: Instruction, register: Int) -> Bool {
-  slot.operation.kind is :compute | :load and slot.register == register
+pub spec fn has_result_in(instruction: Instruction, register: Int) -> Bool {
+  instruction.operation.kind is :compute | :load and instruction.register == register
 }
 
-pub spec fn steps_register(slot: Instruction, register: Int) -> Bool {
-  steps(slot) and slot.left == register
+pub spec fn steps_register(instruction: Instruction, register: Int) -> Bool {
+  steps(instruction) and instruction.left == register
 }
 
-spec fn can_write(slot: Instruction, register: Int) -> Bool {
-  has_result_in(slot, register) or steps_register(slot, register)
+spec fn can_write(instruction: Instruction, register: Int) -> Bool {
+  has_result_in(instruction, register) or steps_register(instruction, register)
 }
 
-pub spec fn writes_register(slot: Instruction, state: State, register: Int) -> Bool {
-  is_enabled(slot, state) and can_write(slot, register)
+pub spec fn writes_register(instruction: Instruction, state: State, register: Int) -> Bool {
+  is_enabled(instruction, state) and can_write(instruction, register)
 }
 
 // What arithmetic or a load gives its register. It's none if the slot can't produce a value.
-pub spec fn result_of(slot: Instruction, state: State) -> Int? {
-  left = left_of(slot, state)
-  right = right_of(slot, state)
+pub spec fn result_of(instruction: Instruction, state: State) -> Int? {
+  left = left_of(instruction, state)
+  right = right_of(instruction, state)
   places = right.floor_mod(64)
-  match slot.operation {
+  match instruction.operation {
     :add => Int.wrap(left + right)
     :sub => Int.wrap(left - right)
     :mul => Int.wrap(left * right)
@@ -116,9 +118,9 @@ pub spec fn result_of(slot: Instruction, state: State) -> Int? {
     :shl => Int.wrap(left << places)
     :shr => Int.wrap(unsigned(left) >> places)
     :sar => left >> places
-    _ if slot.operation.kind is :load and is_inside_memory(slot, state) => {
-      start = address_of(slot, state)
-      Int.wrap(little_endian(state.memory[start..start + access_size(slot)]))
+    _ if instruction.operation.kind is :load and is_inside_memory(instruction, state) => {
+      start = address_of(instruction, state)
+      Int.wrap(little_endian(state.memory[start..start + access_size(instruction)]))
     }
     else => none
   }
@@ -138,8 +140,8 @@ pub spec fn is_free_of_conflicts(slots: [Slot], predicate_bits: u64) -> Bool {
 }
 
 // A clearing comparison writes whatever its guard is.
-pub spec fn is_active(slot: Instruction, predicate_bits: u64) -> Bool {
-  is_set(predicate_bits, slot.guard) or slot.operation is :cmp_unc
+pub spec fn is_active(instruction: Instruction, predicate_bits: u64) -> Bool {
+  is_set(predicate_bits, instruction.guard) or instruction.operation is :cmp_unc
 }
 
 pub spec fn share_a_target(a: Instruction, b: Instruction) -> Bool {
@@ -157,10 +159,10 @@ spec fn pull_apart(a: Instruction, b: Instruction, predicate: Predicate) -> Bool
 }
 
 // Whether there's any way for this slot to give the predicate that value.
-pub spec fn can_give(slot: Instruction, predicate: Predicate, value: Bool) -> Bool {
-  is_first = predicate == slot.first
-  is_second = predicate == slot.second
-  predicate != 0 and match slot.operation {
+pub spec fn can_give(instruction: Instruction, predicate: Predicate, value: Bool) -> Bool {
+  is_first = predicate == instruction.first
+  is_second = predicate == instruction.second
+  predicate != 0 and match instruction.operation {
     :cmp | :cmp_unc => is_first or is_second
     :cmp_and => if value { is_second } else { is_first }
     :cmp_or => if value { is_first } else { is_second }
@@ -169,10 +171,10 @@ pub spec fn can_give(slot: Instruction, predicate: Predicate, value: Bool) -> Bo
 }
 
 // The result of a comparison's test.
-pub spec fn passes(slot: Instruction, state: State) -> Bool {
-  left = left_of(slot, state)
-  right = right_of(slot, state)
-  match slot.relation {
+pub spec fn passes(instruction: Instruction, state: State) -> Bool {
+  left = left_of(instruction, state)
+  right = right_of(instruction, state)
+  match instruction.relation {
     :eq => left == right
     :ne => left != right
     :lt => left < right
@@ -191,22 +193,27 @@ spec fn unsigned(number: Int) -> Int {
 }
 
 // Whether this slot does give the predicate that value.
-pub spec fn gives(slot: Instruction, state: State, predicate: Predicate, value: Bool) -> Bool {
-  if not is_enabled(slot, state) {
-    return slot.operation is :cmp_unc
+pub spec fn gives(
+  instruction: Instruction,
+  state: State,
+  predicate: Predicate,
+  value: Bool,
+) -> Bool {
+  if not is_enabled(instruction, state) {
+    return instruction.operation is :cmp_unc
       and not value
-      and (predicate == slot.first or predicate == slot.second)
+      and (predicate == instruction.first or predicate == instruction.second)
   }
 
-  passed = passes(slot, state)
-  writes = match slot.operation {
+  passed = passes(instruction, state)
+  writes = match instruction.operation {
     :cmp | :cmp_unc => true
     :cmp_and => not passed
     :cmp_or => passed
     else => false
   }
 
-  writes and predicate == if value == passed { slot.first } else { slot.second }
+  writes and predicate == if value == passed { instruction.first } else { instruction.second }
 }
 
 // A predicate's value after a group. It only asks whether some slot gives a value, so the order of
@@ -273,16 +280,21 @@ pub spec fn wasted_in(slots: [Slot], state: State) -> Int {
   slots.count(slot => not is_enabled(slot.instruction, state))
 }
 
-pub spec fn pair_is_right(slot: Instruction, before: State, after: u64) -> Bool {
-  enabled = is_enabled(slot, before)
-  if not (slot.operation is :cmp_unc or slot.operation is :cmp and enabled) { return true }
-  (slot.first == 0 or is_set(after, slot.first) == (enabled and passes(slot, before)))
-    and (slot.second == 0 or is_set(after, slot.second) == (enabled and not passes(slot, before)))
+pub spec fn pair_is_right(instruction: Instruction, before: State, after: u64) -> Bool {
+  enabled = is_enabled(instruction, before)
+  if not (instruction.operation is :cmp_unc or instruction.operation is :cmp and enabled) {
+    return true
+  }
+
+  (instruction.first == 0
+      or is_set(after, instruction.first) == (enabled and passes(instruction, before)))
+    and (instruction.second == 0
+      or is_set(after, instruction.second) == (enabled and not passes(instruction, before)))
 }
 
 // Whether this is a branch or a halt with a true guard.
-pub spec fn is_taken(slot: Instruction, state: State) -> Bool {
-  is_enabled(slot, state) and slot.operation is :br | :halt
+pub spec fn is_taken(instruction: Instruction, state: State) -> Bool {
+  is_enabled(instruction, state) and instruction.operation is :br | :halt
 }
 
 // Whether a group leaves this way. One that can run has at most one slot that's taken.
@@ -296,15 +308,15 @@ pub spec fn leaves_by(slots: [Slot], state: State, exit: Exit) -> Bool {
   }
 }
 
-spec fn exit_of(slot: Instruction) -> Exit {
-  if slot.operation is :br { :jump(u32.wrap(slot.constant)) } else { :halt }
+spec fn exit_of(instruction: Instruction) -> Exit {
+  if instruction.operation is :br { :jump(u32.wrap(instruction.constant)) } else { :halt }
 }
 
 // Whether a slot would trap even in a group of its own.
-pub spec fn traps_alone(slot: Instruction, state: State) -> Bool {
-  is_enabled(slot, state)
-    and (slot.operation is :div | :rem and right_of(slot, state) == 0
-      or slot.operation.kind is :load | :store and not is_inside_memory(slot, state))
+pub spec fn traps_alone(instruction: Instruction, state: State) -> Bool {
+  is_enabled(instruction, state)
+    and (instruction.operation is :div | :rem and right_of(instruction, state) == 0
+      or instruction.operation.kind is :load | :store and not is_inside_memory(instruction, state))
 }
 
 // Whether these slots can run as a group, with no trap.
@@ -316,30 +328,30 @@ pub spec fn can_run(slots: [Slot], state: State) -> Bool {
 
 // Whether a slot has what it takes to cause this trap. For the causes that involve a second slot,
 // that's only part of the reason.
-pub spec fn deserves(slot: Instruction, state: State, cause: Cause) -> Bool {
+pub spec fn deserves(instruction: Instruction, state: State, cause: Cause) -> Bool {
   match cause {
-    :conflict => slot.operation.kind is not :store or steps(slot)
-    :overlapping_stores => slot.operation.kind is :store
-    :divide_by_zero => slot.operation is :div | :rem and right_of(slot, state) == 0
-    :bad_address(address) => slot.operation.kind is :load | :store
-      and address == address_of(slot, state)
-      and (address < 0 or address + access_size(slot) > state.memory.size)
+    :conflict => instruction.operation.kind is not :store or steps(instruction)
+    :overlapping_stores => instruction.operation.kind is :store
+    :divide_by_zero => instruction.operation is :div | :rem and right_of(instruction, state) == 0
+    :bad_address(address) => instruction.operation.kind is :load | :store
+      and address == address_of(instruction, state)
+      and (address < 0 or address + access_size(instruction) > state.memory.size)
   }
 }
 
 // Whether the slots before this one could run, and this one then traps with that cause. If it has
 // two, a conflict comes first, and an overlap last.
 pub spec fn is_first_fault(slots: [Slot], state: State, at: Size, cause: Cause) -> Bool {
-  slot = slots.get(at)?.instruction else return false
+  instruction = slots.get(at)?.instruction else return false
   is_in_conflict = any earlier in 0..at {
-    conflict(slots[earlier].instruction, slot, state.predicates)
+    conflict(slots[earlier].instruction, instruction, state.predicates)
   }
 
-  can_run(slots[..at], state) and deserves(slot, state, cause) and match cause {
+  can_run(slots[..at], state) and deserves(instruction, state, cause) and match cause {
     :conflict => is_in_conflict
-    :overlapping_stores => is_inside_memory(slot, state)
+    :overlapping_stores => is_inside_memory(instruction, state)
       and not is_in_conflict
-      and any earlier in 0..at { overlap(slots[earlier].instruction, slot, state) }
-    :divide_by_zero | :bad_address(_) => is_enabled(slot, state) and not is_in_conflict
+      and any earlier in 0..at { overlap(slots[earlier].instruction, instruction, state) }
+    :divide_by_zero | :bad_address(_) => is_enabled(instruction, state) and not is_in_conflict
   }
 }

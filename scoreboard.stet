@@ -39,21 +39,21 @@ pub fn Scoreboard.wait_for(self, group: Group, predicate_bits: u64, now: u64) ->
   claim waits.is_its_wait(group.slots, predicate_bits, self, now, result)
 
   var ready = now
-  for index, entry in group.slots {
+  for index, slot in group.slots {
     // No wait is longer than the longest latency, so it fits in an Int.
     invariant now <= ready <= now + 65_535
     invariant waits.is_its_wait(group.slots[..index], predicate_bits, self, now, ready - now)
 
     // A field that an instruction doesn't use names r0 or p0, which are always ready.
-    slot = entry.instruction
-    ready = max(ready, @predicates[slot.guard])
-    if is_true(predicate_bits, slot.guard) {
-      ready = max(ready, max(@registers[slot.left], @registers[slot.right]))
-      ready = max(ready, @registers[slot.register])
+    instruction = slot.instruction
+    ready = max(ready, @predicates[instruction.guard])
+    if is_true(predicate_bits, instruction.guard) {
+      ready = max(ready, max(@registers[instruction.left], @registers[instruction.right]))
+      ready = max(ready, @registers[instruction.register])
     }
 
-    if is_true(predicate_bits, write_guard(slot)) {
-      ready = max(ready, max(@predicates[slot.first], @predicates[slot.second]))
+    if is_true(predicate_bits, write_guard(instruction)) {
+      ready = max(ready, max(@predicates[instruction.first], @predicates[instruction.second]))
     }
   }
 
@@ -87,21 +87,21 @@ pub fn Scoreboard.record(
   claim waits.results_are_due(group.slots, predicate_bits, latencies, now, self)
   claim waits.rest_is_kept(group.slots, predicate_bits, old self, self)
 
-  for index, entry in group.slots {
+  for index, slot in group.slots {
     invariant waits.results_are_due(group.slots[..index], predicate_bits, latencies, now, self)
 
-    slot = entry.instruction
-    if not is_true(predicate_bits, write_guard(slot)) { continue }
-    ready = now + u64(latency_of(slot.operation, latencies))
-    match slot.operation.kind {
-      :compute => @registers[slot.register] = ready
+    instruction = slot.instruction
+    if not is_true(predicate_bits, write_guard(instruction)) { continue }
+    ready = now + u64(latency_of(instruction.operation, latencies))
+    match instruction.operation.kind {
+      :compute => @registers[instruction.register] = ready
       :load | :store => {
-        if slot.operation.kind is :load { @registers[slot.register] = ready }
-        if slot.operation.steps { @registers[slot.left] = now + u64(latencies.other) }
+        if instruction.operation.kind is :load { @registers[instruction.register] = ready }
+        if instruction.operation.steps { @registers[instruction.left] = now + u64(latencies.other) }
       }
       :compare => {
-        if slot.first != 0 { @predicates[slot.first] = ready }
-        if slot.second != 0 { @predicates[slot.second] = ready }
+        if instruction.first != 0 { @predicates[instruction.first] = ready }
+        if instruction.second != 0 { @predicates[instruction.second] = ready }
       }
       :branch | :halt => {}
     }

@@ -6,43 +6,51 @@ import ./program { Slot }
 import ./rules
 import ./scoreboard { Latencies, Scoreboard }
 
-spec fn reads_register(slot: Instruction, predicate_bits: u64, register: Register) -> Bool {
-  rules.is_set(predicate_bits, slot.guard)
-    and slot.operation.kind is not :branch | :halt
-    and (register == slot.left
-      or slot.right_is_register and register == slot.right
-      or slot.operation.kind is :store and register == slot.register)
+spec fn reads_register(instruction: Instruction, predicate_bits: u64, register: Register) -> Bool {
+  rules.is_set(predicate_bits, instruction.guard)
+    and instruction.operation.kind is not :branch | :halt
+    and (register == instruction.left
+      or instruction.right_is_register and register == instruction.right
+      or instruction.operation.kind is :store and register == instruction.register)
 }
 
-pub spec fn writes_register(slot: Instruction, predicate_bits: u64, register: Register) -> Bool {
-  rules.is_set(predicate_bits, slot.guard)
-    and (rules.has_result_in(slot, register) or rules.steps_register(slot, register))
+pub spec fn writes_register(
+  instruction: Instruction,
+  predicate_bits: u64,
+  register: Register,
+) -> Bool {
+  rules.is_set(predicate_bits, instruction.guard)
+    and (rules.has_result_in(instruction, register) or rules.steps_register(instruction, register))
 }
 
 // What the comparison's test finds doesn't matter.
-pub spec fn writes_predicate(slot: Instruction, predicate_bits: u64, predicate: Predicate) -> Bool {
-  rules.is_active(slot, predicate_bits)
-    and slot.operation.kind is :compare
+pub spec fn writes_predicate(
+  instruction: Instruction,
+  predicate_bits: u64,
+  predicate: Predicate,
+) -> Bool {
+  rules.is_active(instruction, predicate_bits)
+    and instruction.operation.kind is :compare
     and predicate != 0
-    and (predicate == slot.first or predicate == slot.second)
+    and (predicate == instruction.first or predicate == instruction.second)
 }
 
 // Whether all that this instruction needs is ready in that cycle.
 pub spec fn has_its_needs(
-  slot: Instruction,
+  instruction: Instruction,
   predicate_bits: u64,
   board: Scoreboard,
   cycle: Int,
 ) -> Bool {
   has_registers = every register: Register {
-    if reads_register(slot, predicate_bits, register)
-        or writes_register(slot, predicate_bits, register) {
+    if reads_register(instruction, predicate_bits, register)
+        or writes_register(instruction, predicate_bits, register) {
       board.registers[register] <= cycle
     }
   }
 
   has_registers and every predicate: Predicate {
-    if predicate == slot.guard or writes_predicate(slot, predicate_bits, predicate) {
+    if predicate == instruction.guard or writes_predicate(instruction, predicate_bits, predicate) {
       board.predicates[predicate] <= cycle
     }
   }
@@ -79,11 +87,11 @@ pub spec fn is_final_wait(board: Scoreboard, now: Int, stalls: Int) -> Bool {
     and (stalls == 0 or not is_all_ready(board, now + stalls - 1))
 }
 
-pub spec fn latency_of(slot: Instruction, latencies: Latencies) -> Int {
-  if slot.operation.kind is :load { return latencies.load }
-  if slot.operation.kind is :compare { return latencies.compare }
-  if slot.operation is :mul { return latencies.mul }
-  if slot.operation is :div | :rem { latencies.div } else { latencies.other }
+pub spec fn latency_of(instruction: Instruction, latencies: Latencies) -> Int {
+  if instruction.operation.kind is :load { return latencies.load }
+  if instruction.operation.kind is :compare { return latencies.compare }
+  if instruction.operation is :mul { return latencies.mul }
+  if instruction.operation is :div | :rem { latencies.div } else { latencies.other }
 }
 
 pub spec fn longest(latencies: Latencies) -> Int {
