@@ -264,22 +264,8 @@ fn with_step(plain: Instruction, address: [Str], step: [Str]?) -> Instruction fa
     fail Mistake { reason: "an address can't have both an offset and a step" }
   }
 
-  with_right(flawless(Instruction { ..plain, operation: stepping_form(plain.operation) }), amount)
-}
-
-fn stepping_form(plain: Operation) -> Operation {
-  require plain.kind is :load | :store and not plain.steps
-
-  match plain {
-    :ld1 => :ld1_step
-    :ld2 => :ld2_step
-    :ld4 => :ld4_step
-    :ld8 => :ld8_step
-    :st1 => :st1_step
-    :st2 => :st2_step
-    :st4 => :st4_step
-    else => :st8_step
-  }
+  operation = plain.operation.stepping else never
+  with_right(flawless(Instruction { ..plain, operation }), amount)
 }
 
 fn with_address(base: Instruction, tokens: [Str]) -> Instruction fails Mistake {

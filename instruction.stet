@@ -21,41 +21,42 @@ pub type Predicate = u8 where it < predicate_count
 
 pub type Kind = compute | load | store | compare | branch | halt
 
-// A load or store that steps has its address in the left operand alone, and adds the right to it.
-pub table Operation | opcode: u8 | kind: Kind | steps: Bool {
-  add               | 0x01       | :compute   | false
-  sub               | 0x02       | :compute   | false
-  mul               | 0x03       | :compute   | false
-  div               | 0x04       | :compute   | false
-  rem               | 0x05       | :compute   | false
-  bit_and           | 0x06       | :compute   | false
-  bit_or            | 0x07       | :compute   | false
-  xor               | 0x08       | :compute   | false
-  shl               | 0x09       | :compute   | false
-  shr               | 0x0a       | :compute   | false
-  sar               | 0x0b       | :compute   | false
-  ld1               | 0x10       | :load      | false
-  ld2               | 0x11       | :load      | false
-  ld4               | 0x12       | :load      | false
-  ld8               | 0x13       | :load      | false
-  ld1_step          | 0x14       | :load      | true
-  ld2_step          | 0x15       | :load      | true
-  ld4_step          | 0x16       | :load      | true
-  ld8_step          | 0x17       | :load      | true
-  st1               | 0x18       | :store     | false
-  st2               | 0x19       | :store     | false
-  st4               | 0x1a       | :store     | false
-  st8               | 0x1b       | :store     | false
-  st1_step          | 0x1c       | :store     | true
-  st2_step          | 0x1d       | :store     | true
-  st4_step          | 0x1e       | :store     | true
-  st8_step          | 0x1f       | :store     | true
-  br                | 0x20       | :branch    | false
-  halt              | 0x21       | :halt      | false
-  cmp               | 0x40       | :compare   | false
-  cmp_unc           | 0x50       | :compare   | false
-  cmp_and           | 0x60       | :compare   | false
-  cmp_or            | 0x70       | :compare   | false
+// `width` is how many bytes a load or store moves. One that steps has its address in the left
+// operand alone, and adds the right to it. One that doesn't step names the form of it that does.
+pub table Operation | opcode: u8 | kind: Kind | width: Int | steps: Bool | stepping: Operation? {
+  add               | 0x01       | :compute   | 0          | false       | none
+  sub               | 0x02       | :compute   | 0          | false       | none
+  mul               | 0x03       | :compute   | 0          | false       | none
+  div               | 0x04       | :compute   | 0          | false       | none
+  rem               | 0x05       | :compute   | 0          | false       | none
+  bit_and           | 0x06       | :compute   | 0          | false       | none
+  bit_or            | 0x07       | :compute   | 0          | false       | none
+  xor               | 0x08       | :compute   | 0          | false       | none
+  shl               | 0x09       | :compute   | 0          | false       | none
+  shr               | 0x0a       | :compute   | 0          | false       | none
+  sar               | 0x0b       | :compute   | 0          | false       | none
+  ld1               | 0x10       | :load      | 1          | false       | :ld1_step
+  ld2               | 0x11       | :load      | 2          | false       | :ld2_step
+  ld4               | 0x12       | :load      | 4          | false       | :ld4_step
+  ld8               | 0x13       | :load      | 8          | false       | :ld8_step
+  ld1_step          | 0x14       | :load      | 1          | true        | none
+  ld2_step          | 0x15       | :load      | 2          | true        | none
+  ld4_step          | 0x16       | :load      | 4          | true        | none
+  ld8_step          | 0x17       | :load      | 8          | true        | none
+  st1               | 0x18       | :store     | 1          | false       | :st1_step
+  st2               | 0x19       | :store     | 2          | false       | :st2_step
+  st4               | 0x1a       | :store     | 4          | false       | :st4_step
+  st8               | 0x1b       | :store     | 8          | false       | :st8_step
+  st1_step          | 0x1c       | :store     | 1          | true        | none
+  st2_step          | 0x1d       | :store     | 2          | true        | none
+  st4_step          | 0x1e       | :store     | 4          | true        | none
+  st8_step          | 0x1f       | :store     | 8          | true        | none
+  br                | 0x20       | :branch    | 0          | false       | none
+  halt              | 0x21       | :halt      | 0          | false       | none
+  cmp               | 0x40       | :compare   | 0          | false       | none
+  cmp_unc           | 0x50       | :compare   | 0          | false       | none
+  cmp_and           | 0x60       | :compare   | 0          | false       | none
+  cmp_or            | 0x70       | :compare   | 0          | false       | none
 }
 
 // The order gives each relation its number in the opcode. The last four are unsigned.

@@ -313,7 +313,7 @@ fn is_in_conflict(slot: Slot, predicate_bits: u64) -> Bool {
 fn checked_access(bytes: [u8], operation: Operation, address: Int, at: Size) -> Access fails Fault {
   require operation.kind is :load | :store
 
-  memory.access(bytes, address, memory.width_of(operation))
+  memory.access(bytes, address, operation.width)
     else fail Fault { at, cause: :bad_address(address) }
 }
 

@@ -1,22 +1,10 @@
 // Loads and stores of 1, 2, 4 or 8 bytes, which are little-endian and needn't be aligned.
 
-import ./instruction { Operation }
 import ./rules
 
 pub type Width = Int where it is 1 | 2 | 4 | 8
 
 pub data Access { address: Size = 0, width: Width = 1 }
-
-pub fn width_of(operation: Operation) -> Width {
-  require operation.kind is :load | :store
-
-  match operation {
-    :ld1 | :st1 | :ld1_step | :st1_step => 1
-    :ld2 | :st2 | :ld2_step | :st2_step => 2
-    :ld4 | :st4 | :ld4_step | :st4_step => 4
-    else => 8
-  }
-}
 
 // Returns none unless all of the bytes are inside the memory.
 pub fn access(bytes: [u8], address: Int, width: Width) -> Access? {

@@ -92,28 +92,28 @@ pub fn Scoreboard.record(
 
     instruction = slot.instruction
     if not is_true(predicate_bits, write_guard(instruction)) { continue }
-    ready = now + u64(latency_of(instruction.operation, latencies))
     match instruction.operation.kind {
-      :compute => @registers[instruction.register] = ready
-      :load | :store => {
-        if instruction.operation.kind is :load { @registers[instruction.register] = ready }
-        if instruction.operation.steps { @registers[instruction.left] = now + u64(latencies.other) }
+      :compute => {
+        latency = latency_of_arithmetic(instruction.operation, latencies)
+        @registers[instruction.register] = now + u64(latency)
       }
+      :load => @registers[instruction.register] = now + u64(latencies.load)
       :compare => {
+        ready = now + u64(latencies.compare)
         if instruction.first != 0 { @predicates[instruction.first] = ready }
         if instruction.second != 0 { @predicates[instruction.second] = ready }
       }
-      :branch | :halt => {}
+      :store | :branch | :halt => {}
     }
+
+    if instruction.operation.steps { @registers[instruction.left] = now + u64(latencies.other) }
   }
 }
 
-fn latency_of(operation: Operation, latencies: Latencies) -> Latency {
+fn latency_of_arithmetic(operation: Operation, latencies: Latencies) -> Latency {
   match operation {
-    :ld1 | :ld2 | :ld4 | :ld8 | :ld1_step | :ld2_step | :ld4_step | :ld8_step => latencies.load
     :mul => latencies.mul
     :div | :rem => latencies.div
-    :cmp | :cmp_unc | :cmp_and | :cmp_or => latencies.compare
     else => latencies.other
   }
 }
