@@ -22,6 +22,10 @@ import ./waits
 pub const issue_width = program.issue_width
 pub const default_penalty = 8
 
+// A group costs its own cycle, and then the largest penalty or the longest wait for its results.
+// It never costs both, since a result gets closer to ready during a penalty.
+const max_cycles_per_group = 65_536
+
 pub type Register = instruction.Register
 pub type Predicate = instruction.Predicate
 pub type Flaw = instruction.Flaw
@@ -97,9 +101,9 @@ pub type Core {
   claim waits.is_all_ready(@scoreboard, @counts.cycles + waits.longest(@latencies) - 1)
   claim if waits.longest(@latencies) == 1 { @counts.stalls == 0 }
 
-  // A result gets closer to ready during a penalty, so a group costs the longer and not both.
-  claim @counts.cycles <= 65_536 * @counts.groups
-  claim waits.is_all_ready(@scoreboard, 65_536 * @counts.groups)
+  // These keep the counts from overflowing for as long as proved.stet says.
+  claim @counts.cycles <= max_cycles_per_group * @counts.groups
+  claim waits.is_all_ready(@scoreboard, max_cycles_per_group * @counts.groups)
 
 pub fn assemble(source: Str) -> List<u8> fails BadAssembly {
   claim terminates
@@ -192,7 +196,7 @@ pub fn Core.run(edit self, max_groups: Size) -> Status fails Trap {
     }
 
     prove waits.is_all_ready(@scoreboard, @counts.cycles + waits.longest(@latencies))
-    prove @counts.cycles <= 65_536 * @counts.groups
+    prove @counts.cycles <= max_cycles_per_group * @counts.groups
     add_to(edit @counts.cycles, 1)
     add_to(edit @counts.groups, 1)
     add_to(edit @counts.useful, group.slots.size - issued.wasted)
@@ -221,8 +225,8 @@ pub fn Core.run(edit self, max_groups: Size) -> Status fails Trap {
     prove @counts.cycles == @counts.groups + @counts.stalls + @penalty * @counts.mispredictions
     prove @counts.stalls == @stalls_by_group.sum()
     prove waits.is_all_ready(@scoreboard, @counts.cycles + waits.longest(@latencies) - 1)
-    prove waits.is_all_ready(@scoreboard, 65_536 * @counts.groups)
-    prove @counts.cycles <= 65_536 * @counts.groups
+    prove waits.is_all_ready(@scoreboard, max_cycles_per_group * @counts.groups)
+    prove @counts.cycles <= max_cycles_per_group * @counts.groups
     prove is_timed(before, self)
     prove stalls_as_needed(group, before, self)
     prove runs_one_group(before, self)

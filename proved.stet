@@ -8,10 +8,10 @@ import ./issue { Issued, Scratch, State }
 import ./predicore { BadProgram, Core, Latencies, Status, Trap }
 import ./program { Group, Slot }
 import ./rules
-import ./scoreboard { Scoreboard }
+import ./scoreboard { Scoreboard, max_latency }
 import ./waits
 
-// A group costs at most 2^16 cycles, so no count is too large until a core has run 2^47 of them.
+// `max_cycles_per_group` is 2^16, so no count is too large until a core has run 2^47 groups.
 pub fn counts_have_room(edit core: Core, max_groups: Size) {
   proved require core.counts.groups + max_groups < (1 << 47)
 
@@ -120,7 +120,7 @@ pub proof fn wait_ignores_order(
   now: u64,
 ) {
   require is_permutation(instructions(group.slots), instructions(reordered.slots))
-  require rules.is_set(predicate_bits, 0), waits.is_all_ready(board, now + 65_535)
+  require rules.is_set(predicate_bits, 0), waits.is_all_ready(board, now + max_latency)
 
   claim board.wait_for(group, predicate_bits, now) == board.wait_for(reordered, predicate_bits, now)
 

@@ -8,7 +8,9 @@ import ./program { Group }
 import ./rules
 import ./waits
 
-pub type Latency = Int where 1 <= it <= 65_535
+pub const max_latency = 65_535
+
+pub type Latency = Int where 1 <= it <= max_latency
 
 // The cycles from when an instruction issues until its result is ready. `div` is for `rem` too, and
 // `other` is for the rest of the arithmetic, including `mov` and the step of a load or store.
@@ -34,14 +36,14 @@ pub fn Scoreboard.new() -> Scoreboard {
 // How long a group waits, if it could otherwise issue in cycle `now`. `predicate_bits` are as they
 // were before the group.
 pub fn Scoreboard.wait_for(self, group: Group, predicate_bits: u64, now: u64) -> Int {
-  proved require rules.is_set(predicate_bits, 0), waits.is_all_ready(self, now + 65_535)
+  proved require rules.is_set(predicate_bits, 0), waits.is_all_ready(self, now + max_latency)
 
   claim waits.is_its_wait(group.slots, predicate_bits, self, now, result)
 
   var ready = now
   for index, slot in group.slots {
     // No wait is longer than the longest latency, so it fits in an Int.
-    invariant now <= ready <= now + 65_535
+    invariant now <= ready <= now + max_latency
     invariant waits.is_its_wait(group.slots[..index], predicate_bits, self, now, ready - now)
 
     // A field that an instruction doesn't use names r0 or p0, which are always ready.
@@ -62,7 +64,7 @@ pub fn Scoreboard.wait_for(self, group: Group, predicate_bits: u64, now: u64) ->
 
 // How long the program's end waits, if it's reached in cycle `now`.
 pub fn Scoreboard.wait_for_all(self, now: u64) -> Int {
-  proved require waits.is_all_ready(self, now + 65_535)
+  proved require waits.is_all_ready(self, now + max_latency)
 
   claim waits.is_final_wait(self, now, result)
 
