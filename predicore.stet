@@ -62,15 +62,27 @@ pub fn Counts.idle(self) -> Int {
   Int.of(i128(@cycles) * issue_width - @useful - @wasted) else count_is_too_large()
 }
 
-fn add_to(edit count: Int, more: Int) { count = count.checked_add(more) else count_is_too_large() }
+// Counts a group that has issued, and the one cycle that it takes.
+inline fn count_group(edit counts: Counts, group: Group, wasted: Size) {
+  add_to(edit counts.cycles, 1)
+  add_to(edit counts.groups, 1)
+  add_to(edit counts.useful, group.slots.size - wasted)
+  add_to(edit counts.wasted, wasted)
+}
 
-fn add_stalls(edit counts: Counts, edit stalls_by_group: [Int], group: Size, stalls: Int) {
-  proved require group < stalls_by_group.size
+inline fn count_misprediction(edit counts: Counts, penalty: u16) {
+  add_to(edit counts.mispredictions, 1)
+  add_to(edit counts.cycles, penalty)
+}
 
+// `charged` is the stalls so far of the group, or the end, that waited.
+inline fn count_stalls(edit counts: Counts, edit charged: Int, stalls: Int) {
   add_to(edit counts.cycles, stalls)
   add_to(edit counts.stalls, stalls)
-  add_to(edit stalls_by_group[group], stalls)
+  add_to(edit charged, stalls)
 }
+
+fn add_to(edit count: Int, more: Int) { count = count.checked_add(more) else count_is_too_large() }
 
 fn count_is_too_large() -> never { panic("a count doesn't fit in 63 bits") }
 
@@ -176,63 +188,59 @@ pub fn Core.run(edit self, max_groups: Size) -> Status fails Trap {
   for done in 0..max_groups {
     invariant @counts.groups == old @counts.groups + done
     invariant can_stall == (waits.longest(@latencies) > 1)
-
-    // Each pass runs one group, and a trap leaves the loop before anything has changed.
     invariant reaches(old self, self, done)
 
-    if @next_group == @groups.size { break }
-    group = @groups[@next_group]
-    guards = @state.predicates
-    spec before = self
-    issued = issue.run_group(edit @state, group, edit scratch) catch fault {
-      fail Trap { group: @next_group, slot: fault.at, cause: fault.cause }
-    }
-
-    // Waiting can't change what a group does, so it's worked out once the group hasn't trapped.
-    if can_stall {
-      stalls = @scoreboard.wait_for(group, guards, u64(@counts.cycles))
-      add_stalls(edit @counts, edit @stalls_by_group, @next_group, stalls)
-      @scoreboard.record(group, guards, u64(@counts.cycles), @latencies)
-    }
-
-    prove waits.is_all_ready(@scoreboard, @counts.cycles + waits.longest(@latencies))
-    prove @counts.cycles <= max_cycles_per_group * @counts.groups
-    add_to(edit @counts.cycles, 1)
-    add_to(edit @counts.groups, 1)
-    add_to(edit @counts.useful, group.slots.size - issued.wasted)
-    add_to(edit @counts.wasted, issued.wasted)
-
-    next = match issued.exit {
-      :fall_through => @next_group + 1
-      :jump(target) => target
-      :halt => @groups.size
-    }
-
-    if not @guesses[@next_group].learn(next) {
-      add_to(edit @counts.mispredictions, 1)
-      add_to(edit @counts.cycles, @penalty)
-    }
-
-    prove @counts.cycles == @counts.groups + @counts.stalls + @penalty * @counts.mispredictions
-    if can_stall and next == @groups.size {
-      last_stalls = @scoreboard.wait_for_all(u64(@counts.cycles))
-      add_stalls(edit @counts, edit @stalls_by_group, next, last_stalls)
-    }
-
-    @next_group = next
-
-    // The prover needs the core's claims and the parts of `runs_one_group` one at a time.
-    prove @counts.cycles == @counts.groups + @counts.stalls + @penalty * @counts.mispredictions
-    prove @counts.stalls == @stalls_by_group.sum()
-    prove waits.is_all_ready(@scoreboard, @counts.cycles + waits.longest(@latencies) - 1)
-    prove waits.is_all_ready(@scoreboard, max_cycles_per_group * @counts.groups)
-    prove @counts.cycles <= max_cycles_per_group * @counts.groups
-    prove is_timed(before, self)
-    prove stalls_as_needed(group, before, self)
-    prove runs_one_group(before, self)
+    if @next_group >= @groups.size { break }
+    @run_next_group(can_stall, edit scratch)
   }
 
   if @next_group < @groups.size { :paused } else { :halted }
+}
+
+// The two `prove` lines are what the proofs against overflow need to know partway through.
+inline fn Core.run_next_group(edit self, can_stall: Bool, edit scratch: issue.Scratch) fails Trap {
+  proved require @next_group < @groups.size, can_stall == (waits.longest(@latencies) > 1)
+
+  claim if succeeds { runs_one_group(old self, self) }
+  claim if fails { identical(self, old self) }
+  claim if fails Trap { group: stopped, slot, cause } {
+    stopped == @next_group and rules.is_first_fault(@groups[stopped].slots, @state, slot, cause)
+  }
+
+  // Issue. Waiting can't change what a group does, so this comes first, and a trap leaves no trace.
+  group = @groups[@next_group]
+  predicate_bits = @state.predicates
+  issued = issue.run_group(edit @state, group, edit scratch) catch fault {
+    fail Trap { group: @next_group, slot: fault.at, cause: fault.cause }
+  }
+
+  // Charge the group for its wait, and then for its own cycle.
+  if can_stall {
+    stalls = @scoreboard.wait_for(group, predicate_bits, u64(@counts.cycles))
+    count_stalls(edit @counts, edit @stalls_by_group[@next_group], stalls)
+    @scoreboard.record(group, predicate_bits, u64(@counts.cycles), @latencies)
+  }
+
+  prove waits.is_all_ready(@scoreboard, @counts.cycles + waits.longest(@latencies))
+  count_group(edit @counts, group, issued.wasted)
+
+  // Find where it goes, and pay the penalty if the guess was wrong.
+  next = match issued.exit {
+    :fall_through => @next_group + 1
+    :jump(target) => target
+    :halt => @groups.size
+  }
+
+  if not @guesses[@next_group].learn(next) { count_misprediction(edit @counts, @penalty) }
+  prove @counts.cycles == @counts.groups + @counts.stalls + @penalty * @counts.mispredictions
+
+  // The program's end waits for every result.
+  if can_stall and next == @groups.size {
+    stalls = @scoreboard.wait_for_all(u64(@counts.cycles))
+    count_stalls(edit @counts, edit @stalls_by_group[next], stalls)
+  }
+
+  @next_group = next
 }
 
 pub fn Core.register(self, register: Register) -> Int {
