@@ -199,23 +199,23 @@ pub inline fn run_group(edit state: State, group: Group, edit scratch: Scratch) 
       :ld1 | :ld2 | :ld4 | :ld8 => {
         checked_access(state.memory, instruction.operation, left +% right, at).load(state.memory)
       }
-      :ld1_step | :ld2_step | :ld4_step | :ld8_step => {
-        writes[write_count] = RegisterWrite { register: instruction.left, value: left +% right }
-        write_count += 1
-        checked_access(state.memory, instruction.operation, left, at).load(state.memory)
-      }
       :st1 | :st2 | :st4 | :st8 => {
         stores[store_count] =
           checked_store(state, instruction, left +% right, stores[..store_count], at)
         store_count += 1
         continue
       }
-      :st1_step | :st2_step | :st4_step | :st8_step => {
-        stores[store_count] = checked_store(state, instruction, left, stores[..store_count], at)
-        store_count += 1
+      :ld1_step | :ld2_step | :ld4_step | :ld8_step | :st1_step | :st2_step | :st4_step
+          | :st8_step => {
         writes[write_count] = RegisterWrite { register: instruction.left, value: left +% right }
         write_count += 1
-        continue
+        if instruction.operation.kind is :store {
+          stores[store_count] = checked_store(state, instruction, left, stores[..store_count], at)
+          store_count += 1
+          continue
+        }
+
+        checked_access(state.memory, instruction.operation, left, at).load(state.memory)
       }
       :cmp | :cmp_unc | :cmp_and | :cmp_or => {
         passed = predicates.holds(instruction.relation, left, right)
