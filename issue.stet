@@ -182,6 +182,12 @@ pub inline fn run_group(edit state: State, group: Group, edit scratch: Scratch) 
       continue
     }
 
+    // These have no operands, and it's quicker not to read any for them.
+    if instruction.operation is :br | :halt {
+      exit = if instruction.operation is :br { :jump(instruction.target()) } else { :halt }
+      continue
+    }
+
     left = state.registers[instruction.left]
     right = state.registers[instruction.right] +% Int(instruction.constant)
     value = match instruction.operation {
@@ -222,14 +228,7 @@ pub inline fn run_group(edit state: State, group: Group, edit scratch: Scratch) 
         changes = changes.merged(predicates.when_enabled(instruction, passed))
         continue
       }
-      :br => {
-        exit = :jump(instruction.target())
-        continue
-      }
-      :halt => {
-        exit = :halt
-        continue
-      }
+      :br | :halt => never
     }
 
     prove rules.result_of(instruction, before) == value
@@ -310,7 +309,8 @@ fn is_in_conflict(slot: Slot, predicate_bits: u64) -> Bool {
     and predicates.is_true(predicate_bits, conflicts.write_guard(slot.instruction))
 }
 
-fn checked_access(bytes: [u8], operation: Operation, address: Int, at: Size) -> Access fails Fault {
+inline fn checked_access(bytes: [u8], operation: Operation, address: Int, at: Size) -> Access
+    fails Fault {
   require operation.kind is :load | :store
 
   memory.access(bytes, address, operation.width)
