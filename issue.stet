@@ -50,33 +50,17 @@ pub inline fn run_group(edit state: State, group: Group, edit scratch: Scratch) 
   proved require rules.is_set(state.predicates, 0)
   spec before = old state
 
-  claim rules.is_set(state.predicates, 0)
-
-  // A group traps exactly when it has a reason to, and names the first slot that gives it one.
-  claim succeeds == rules.can_run(group.slots, before)
-  claim if fails Fault { at, cause } { rules.is_first_fault(group.slots, before, at, cause) }
-
-  // A group never runs if two of its writes conflict, and a conflict is only reported if they do.
-  claim if succeeds { rules.is_free_of_conflicts(group.slots, before.predicates) }
-  claim if fails Fault { at, cause: :conflict } {
-    any earlier in 0..at {
-      rules.conflict(
-        group.slots[earlier].instruction,
-        group.slots[at].instruction,
-        before.predicates,
-      )
-    }
+  // SPEC.md: "A load or store with a false guard never touches memory or traps." No slot with a
+  // false guard traps, but for a clearing comparison in a conflict. `leads_to`, below, says that
+  // only a store with a true guard changes a byte.
+  claim if fails Fault { at, cause } {
+    at < group.slots.size
+      and (rules.is_enabled(group.slots[at].instruction, before)
+        or group.slots[at].instruction.operation is :cmp_unc and cause is :conflict)
   }
 
-  // The same goes for stores that overlap, so one with a false guard can't make another trap.
-  claim if succeeds { rules.is_free_of_overlaps(group.slots, before) }
-  claim if fails Fault { at, cause: :overlapping_stores } {
-    any earlier in 0..at {
-      rules.overlap(group.slots[earlier].instruction, group.slots[at].instruction, before)
-    }
-  }
-
-  // No register is ever written by two slots.
+  // SPEC.md: "Two ordinary writes to one register in a group are legal only if at most one guard is
+  // true." Its other rule, on the order of comparisons, is `order_is_ignored` in proved.stet.
   claim if succeeds {
     every later, slot in group.slots {
       every earlier in 0..later {
@@ -88,43 +72,25 @@ pub inline fn run_group(edit state: State, group: Group, edit scratch: Scratch) 
     }
   }
 
-  // Every predicate, register and byte ends up as the slots say, going by the state before them.
-  claim if succeeds { rules.leads_to(group.slots, before, state) }
-
-  // No other slot can spoil a pair: it's left opposite, or both false under an untaken condition.
+  // SPEC.md: "Comparisons can set opposite pairs, clear both inside an untaken outer condition". No
+  // other slot can spoil such a pair.
   claim if succeeds {
     every slot in group.slots {
       rules.pair_is_right(slot.instruction, before, state.predicates)
     }
   }
 
-  // A trap changes nothing.
+  // The rest say all that a group does. It traps exactly when it has a reason to, names the first
+  // slot that gives it one, and then changes nothing.
+  claim succeeds == rules.can_run(group.slots, before)
+  claim if fails Fault { at, cause } { rules.is_first_fault(group.slots, before, at, cause) }
   claim if fails { identical(state, before) }
 
-  // A slot with a false guard never traps, unless it's a clearing comparison in a conflict.
-  claim if fails Fault { at, cause } {
-    at < group.slots.size
-      and (rules.is_enabled(group.slots[at].instruction, before)
-        or group.slots[at].instruction.operation is :cmp_unc and cause is :conflict)
-  }
-
-  // Nor does any other slot trap without a reason.
-  claim if fails Fault { at, cause } { rules.deserves(group.slots[at].instruction, before, cause) }
-
-  // A byte or a register only changes if a slot with a true guard writes to it.
-  claim state.memory.size == before.memory.size
-  claim every address in 0..state.memory.size {
-    state.memory[address] == before.memory[address]
-      or any slot in group.slots { rules.stores_to(slot.instruction, before, address) }
-  }
-
-  claim every register in 0..register_count {
-    state.registers[register] == before.registers[register]
-      or any slot in group.slots { rules.writes_register(slot.instruction, before, register) }
-  }
-
+  // Otherwise everything ends up as the slots say, going by the state before them.
+  claim if succeeds { rules.leads_to(group.slots, before, state) }
   claim if succeeds { result.wasted == rules.wasted_in(group.slots, before) }
   claim if succeeds { rules.leaves_by(group.slots, before, result.exit) }
+  claim rules.is_set(state.predicates, 0)
 
   edit writes = scratch.writes
   edit stores = scratch.stores
