@@ -57,38 +57,25 @@ fn Listing.add_line(edit self, text: Str, line: Size) fails Mistake {
 }
 
 fn Listing.add_statement(edit self, text: Str, line: Size) fails Mistake {
-  var code = text
-  while cut_label(code) is some((name, after)) {
-    @add_label(name)
-    code = after
-  }
-
-  tokens = tokens_of(code)
-  var rest = tokens[..]
-  if rest.is_empty() { return }
+  tokens = tokens_of(@add_labels(text))
+  if tokens.is_empty() { return }
   if @open_slots >= issue_width {
     fail Mistake { reason: "a group has at most {issue_width} instructions, so end it with ;;" }
   }
 
-  var guard: Predicate = 0
-  if rest is ["(", name, ")", ..] {
-    guard = predicate_named(name)
-    rest = rest[3..]
-  }
-
-  [mnemonic, ..] = rest else fail Mistake { reason: "a guard needs an instruction after it" }
-  if mnemonic == "(" {
-    fail Mistake {
-      reason: "an instruction has at most one guard, which is one predicate in brackets, "
-        + "such as `(p1)`",
-    }
-  }
-
-  operands = rest[1..]
-  parsed = parse_instruction(mnemonic, operands)
-  label: Text? = if parsed.operation is :br { operands.first() } else { none }
-  @statements.push(Statement { instruction: Instruction { ..parsed, guard }, label, line })
+  @statements.push(parse_statement(tokens, line))
   @open_slots += 1
+}
+
+// Adds the labels that the text starts with, and returns the rest of it.
+fn Listing.add_labels(edit self, text: Str) -> Str fails Mistake {
+  var rest = text
+  while cut_label(rest) is some((name, after)) {
+    @add_label(name)
+    rest = after
+  }
+
+  rest
 }
 
 fn Listing.add_label(edit self, name: Str) fails Mistake {
@@ -176,39 +163,84 @@ fn tokens_of(text: Str) -> List<Str> {
   tokens
 }
 
-fn parse_instruction(mnemonic: Str, operands: [Str]) -> Instruction fails Mistake {
-  if mnemonic == "mov" {
-    [target, "=", ..] = operands else fail expected("mov r1 = r2")
-    return with_right(with_register(Instruction { operation: :add }, target), operands[2..])
-  }
+fn parse_statement(tokens: [Str], line: Size) -> Statement fails Mistake {
+  (guard, rest) = cut_guard(tokens)
+  [mnemonic, ..] = rest else fail Mistake { reason: "a guard needs an instruction after it" }
+  (parsed, label) = parse_instruction(mnemonic, rest[1..])
+  Statement { instruction: Instruction { ..parsed, guard }, label, line }
+}
 
-  base = instruction_named(mnemonic)
+// Returns the guard, which is p0 if none is written, and the tokens after it.
+fn cut_guard(tokens: [Str]) -> (Predicate, [Str]) fails Mistake {
+  if tokens is not ["(", ..] { return (0, tokens) }
+  ["(", name, ")", ..] = tokens else fail bad_guard()
+  guard = predicate_named(name)
+  if tokens[3..] is ["(", ..] { fail bad_guard() }
+  (guard, tokens[3..])
+}
+
+fn bad_guard() -> Mistake {
+  Mistake {
+    reason: "an instruction has at most one guard, which is one predicate in brackets, "
+      + "such as `(p1)`",
+  }
+}
+
+// Returns the instruction, and its label if it's a branch. The order of the lines in each arm
+// decides which mistake is reported: first a wrong shape, and then each part from left to right.
+fn parse_instruction(mnemonic: Str, operands: [Str]) -> (Instruction, Str?) fails Mistake {
+  if mnemonic == "mov" { return (parse_mov(operands), none) }
+  var parsed = instruction_named(mnemonic)
     else fail Mistake { reason: "there's no instruction called {mnemonic}" }
 
-  match base.operation.kind {
+  match parsed.operation.kind {
     :compute => {
       [target, "=", ..] = operands else fail expected("{mnemonic} r1 = r2, r3")
-      with_operands(with_register(base, target), operands[2..])
+      read_register(edit parsed, target)
+      read_operands(edit parsed, operands[2..])
     }
     :load => {
       [target, "=", ..] = operands else fail expected("{mnemonic} r1 = [r2 + 8]")
       (address, step) = cut_step(operands[2..])
-      with_step(with_address(with_register(base, target), address), address, step)
+      read_register(edit parsed, target)
+      read_address(edit parsed, address)
+      read_step(edit parsed, address, step)
     }
     :store => {
       (plain, step) = cut_step(operands)
       [.., "=", source] = plain else fail expected("{mnemonic} [r2 + 8] = r1")
       address = plain[..plain.size - 2]
-      with_step(with_register(with_address(base, address), source), address, step)
+      read_address(edit parsed, address)
+      read_register(edit parsed, source)
+      read_step(edit parsed, address, step)
     }
-    :compare => match operands {
-      [first, "=", ..] => with_operands(with_pair(base, first, "p0"), operands[2..])
-      [first, ",", second, "=", ..] => with_operands(with_pair(base, first, second), operands[4..])
-      else => fail expected("{mnemonic} p1, p2 = r1, r2")
+    :compare => {
+      (first, second, compared) = match operands {
+        [one, "=", ..] => (one, "p0", operands[2..])
+        [one, ",", other, "=", ..] => (one, other, operands[4..])
+        else => fail expected("{mnemonic} p1, p2 = r1, r2")
+      }
+
+      read_pair(edit parsed, first, second)
+      read_operands(edit parsed, compared)
     }
-    :branch => if operands.size == 1 { base } else { fail expected("br label") }
-    :halt => if operands.is_empty() { base } else { fail expected("halt") }
+    :branch => {
+      [label] = operands else fail expected("br label")
+      return (parsed, label)
+    }
+    :halt => if not operands.is_empty() { fail expected("halt") }
   }
+
+  (parsed, none)
+}
+
+// A `mov` is an `add` whose left operand is r0.
+fn parse_mov(operands: [Str]) -> Instruction fails Mistake {
+  [target, "=", ..] = operands else fail expected("mov r1 = r2")
+  var parsed = Instruction { operation: :add }
+  read_register(edit parsed, target)
+  read_right(edit parsed, operands[2..])
+  parsed
 }
 
 // Returns the instruction that a mnemonic stands for, with no operands yet.
@@ -231,23 +263,26 @@ fn comparison(operation: Operation, relation: Str) -> Instruction? {
   Instruction { operation, relation: try Relation.from_name(relation) }
 }
 
-// An instruction goes through this as soon as it has each part that could give it a flaw.
-inline fn flawless(so_far: Instruction) -> Instruction fails Mistake {
+// This is called as soon as an instruction has each part that could give it a flaw.
+inline fn refuse_flaw(so_far: Instruction) fails Mistake {
   if so_far.flaw() is some(flaw) { fail Mistake { reason: flaw.description } }
-  so_far
 }
 
-fn with_register(base: Instruction, name: Str) -> Instruction fails Mistake {
-  flawless(Instruction { ..base, register: register_named(name) })
+fn read_register(edit parsed: Instruction, name: Str) fails Mistake {
+  parsed.register = register_named(name)
+  refuse_flaw(parsed)
 }
 
-fn with_pair(base: Instruction, first: Str, second: Str) -> Instruction fails Mistake {
-  flawless(Instruction { ..base, first: predicate_named(first), second: predicate_named(second) })
+fn read_pair(edit parsed: Instruction, first: Str, second: Str) fails Mistake {
+  parsed.first = predicate_named(first)
+  parsed.second = predicate_named(second)
+  refuse_flaw(parsed)
 }
 
-fn with_operands(base: Instruction, tokens: [Str]) -> Instruction fails Mistake {
+fn read_operands(edit parsed: Instruction, tokens: [Str]) fails Mistake {
   [left, ",", ..] = tokens else fail expected("r1, r2")
-  with_right(Instruction { ..base, left: register_named(left) }, tokens[2..])
+  parsed.left = register_named(left)
+  read_right(edit parsed, tokens[2..])
 }
 
 // Returns the tokens before the first comma, and those after it if there is one.
@@ -256,37 +291,39 @@ fn cut_step(tokens: [Str]) -> ([Str], [Str]?) {
   (tokens[..comma], tokens[comma + 1..])
 }
 
-fn with_step(plain: Instruction, address: [Str], step: [Str]?) -> Instruction fails Mistake {
-  require plain.operation.kind is :load | :store and not plain.operation.steps
+fn read_step(edit parsed: Instruction, address: [Str], step: [Str]?) fails Mistake {
+  require parsed.operation.stepping is not none
 
-  amount = step else return plain
+  amount = step else return
   if address is not ["[", _, "]"] {
     fail Mistake { reason: "an address can't have both an offset and a step" }
   }
 
-  operation = plain.operation.stepping else never
-  with_right(flawless(Instruction { ..plain, operation }), amount)
+  parsed.operation = parsed.operation.stepping else never
+  refuse_flaw(parsed)
+  read_right(edit parsed, amount)
 }
 
-fn with_address(base: Instruction, tokens: [Str]) -> Instruction fails Mistake {
+fn read_address(edit parsed: Instruction, tokens: [Str]) fails Mistake {
   ["[", left, .., "]"] = tokens else fail expected("[r2 + 8]")
-  based = Instruction { ..base, left: register_named(left) }
+  parsed.left = register_named(left)
   offset = tokens[2..tokens.size - 1]
   match offset {
-    [] => based
-    ["+", ..] => with_right(based, offset[1..])
-    ["-", ..] => with_right(based, offset)
+    [] => {}
+    ["+", ..] => read_right(edit parsed, offset[1..])
+    ["-", ..] => read_right(edit parsed, offset)
     else => fail expected("[r2 + 8]")
   }
 }
 
-fn with_right(base: Instruction, tokens: [Str]) -> Instruction fails Mistake {
+fn read_right(edit parsed: Instruction, tokens: [Str]) fails Mistake {
   match tokens {
     [name] if name.starts_with("r") => {
-      Instruction { ..base, right_is_register: true, right: register_named(name) }
+      parsed.right = register_named(name)
+      parsed.right_is_register = true
     }
-    [digits] => Instruction { ..base, constant: constant_from("", digits) }
-    ["-", digits] => Instruction { ..base, constant: constant_from("-", digits) }
+    [digits] => parsed.constant = constant_from("", digits)
+    ["-", digits] => parsed.constant = constant_from("-", digits)
     else => fail Mistake { reason: "expected one register or one constant" }
   }
 }
