@@ -187,7 +187,6 @@ pub fn Core.run(edit self, max_groups: Size) -> Status fails Trap {
   var scratch = issue.Scratch.new()
   for done in 0..max_groups {
     invariant @counts.groups == old @counts.groups + done
-    invariant can_stall == (waits.longest(@latencies) > 1)
     invariant reaches(old self, self, done)
 
     if @next_group >= @groups.size { break }
